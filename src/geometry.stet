@@ -1,0 +1,25 @@
+// Points and boxes. Lengths are in millimeters, with x to the right, y to the back and z up.
+import vectors { vec3 }
+
+pub type Vec2 = vectors.Vec2<F64>
+pub type Vec3 = vectors.Vec3<F64>
+
+pub data Bounds { low: Vec3, high: Vec3 }
+
+pub fn Bounds.at(point: Vec3) -> Bounds { Bounds { low: point, high: point } }
+
+// The box that holds nothing, from which others are built by `joined`.
+pub fn Bounds.empty() -> Bounds { Bounds.at(vec3(0.0, 0.0, 0.0)).grown(-F64.infinity()) }
+
+pub fn Bounds.grown(self, margin: F64) -> Bounds {
+  corner = vec3(margin, margin, margin)
+  Bounds { low: @low - corner, high: @high + corner }
+}
+
+pub fn Bounds.joined(self, other: Bounds) -> Bounds {
+  Bounds { low: @low.min(other.low), high: @high.max(other.high) }
+}
+
+pub fn Bounds.center(self) -> Vec3 { @low.mix(@high, 0.5) }
+pub fn Bounds.sides(self) -> Vec3 { @high - @low }
+pub fn Bounds.longest_side(self) -> F64 { @sides().max_abs_component() }
