@@ -1,0 +1,54 @@
+// Models that several modules' tests share.
+import vectors { vec2, vec3 }
+import ./geometry { Vec3 }
+import ./shapes { Ball, Shape }
+import ./solid { Action, Solid, Step }
+
+pub const origin: Vec3 = vec3(0.0, 0.0, 0.0)
+pub const up: Vec3 = vec3(0.0, 0.0, 1.0)
+pub const right: Vec3 = vec3(1.0, 0.0, 0.0)
+pub const back: Vec3 = vec3(0.0, 1.0, 0.0)
+
+pub fn add(shape: Shape, blend: F64 = 0) -> Step { Step { action: :add, shape, blend } }
+pub fn cut(shape: Shape) -> Step { Step { action: :cut, shape, blend: 0 } }
+pub fn ball(center: Vec3, radius: F64) -> Shape { shapes.sphere(Ball { center, radius }) }
+
+pub fn drum(radius: F64, bottom: F64, top: F64) -> Shape {
+  shapes.turned(origin, [vec2(radius, bottom), vec2(radius, top)])
+}
+
+// A thin waist between two wide discs.
+pub fn spool() -> Solid {
+  Solid([add(drum(20, 0, 5)), add(drum(8, 5, 25)), add(drum(20, 25, 30))])
+}
+
+// A ball with a sealed bubble in it, which has a fifth of the whole surface.
+pub fn hollow_ball() -> Solid { Solid([add(ball(origin, 20)), cut(ball(origin, 10))]) }
+
+// Generated models use small whole numbers, so that their shapes often touch or coincide.
+pub type Coordinate = Int where -8 <= it <= 8
+pub type Radius = Int where 1 <= it <= 6
+pub type Blend = Int where 0 <= it <= 4
+pub type Kind = sphere | tube | cone
+pub data Place { x: Coordinate, y: Coordinate, z: Coordinate }
+pub data Lump { action: Action, kind: Kind, from: Place, to: Place, radius: Radius, blend: Blend }
+
+pub fn Place.point(self) -> Vec3 { vec3(F64(@x), F64(@y), F64(@z)) }
+pub fn Place.direction(self) -> Vec3 { @point().normalize() else up }
+
+fn Lump.step(self) -> Step {
+  start = Ball { center: @from.point(), radius: F64(@radius) }
+  shape = match @kind {
+    :sphere => shapes.sphere(start)
+    :tube => shapes.tube([start, Ball { center: @to.point(), radius: 2 }])
+    :cone => shapes.turned(start.center, [vec2(start.radius, 0.0), vec2(3.0, F64(@to.z))])
+  }
+
+  Step { action: @action, shape, blend: F64(@blend) }
+}
+
+pub fn lumpy(lumps: [Lump; 3]) -> Solid {
+  var steps: List<Step> = [add(ball(origin, 7))]
+  for lump in lumps { steps.push(lump.step()) }
+  Solid(steps)
+}

@@ -1,0 +1,69 @@
+import ./fixtures { Lump, Place, add, back, cut, drum, hollow_ball, lumpy, right, spool, up }
+
+fn heights_along_axis(solid: Solid) -> List<F64> {
+  all_spots(solid, Ray { origin: up * -50.0, direction: up }).map(spot => spot.point.z.round_to(2))
+}
+
+test "a ray finds every surface, with normals that face the air" {
+  spots = all_spots(hollow_ball(), Ray { origin: up * -50.0, direction: up })
+  expect heights_along_axis(hollow_ball()) == [-20.0, -10.0, 10.0, 20.0]
+  expect spots.map(spot => spot.normal.z.round_to(3)) == [-1.0, 1.0, -1.0, 1.0]
+}
+
+test "flush faces leave no surface between them" {
+  expect heights_along_axis(spool()) == [0.0, 30.0]
+  expect heights_along_axis(Solid([add(drum(20, 0, 30)), cut(drum(15, 5, 30))])) == [0.0, 5.0]
+}
+
+test "a spool's waist pulls out sideways, but not past its discs" {
+  ray = Ray { origin: vec3(50.0, 0.0, 15.0), direction: -right }
+  waist = first_spot(spool(), ray) else panic("the ray is aimed at the waist")
+  expect is_clear(spool(), waist, each(right, back, -back))
+  expect not is_clear(spool(), waist, each(up, -up, -right))
+
+  // The rim is 12 out and 10 up from here, which is 39.8 degrees.
+  for (degrees, clears) in [(39.5, true), (40.1, false)] {
+    angle = degrees.to_radians()
+    expect is_clear(spool(), waist, right * angle.cos() + up * angle.sin()) == clears
+  }
+}
+
+test "plaster slides along an upright wall, unless it has a lip of a twentieth of a millimeter" {
+  ray = Ray { origin: vec3(50.0, 0.0, 10.0), direction: -right }
+  plain = Solid([add(drum(20, 0, 100))])
+  lipped = Solid([add(drum(20, 0, 100)), add(drum(20.05, 90, 90.05))])
+  wall = first_spot(plain, ray) else panic("the ray is aimed at the wall")
+  expect is_clear(plain, wall, up)
+  expect not is_clear(lipped, wall, up)
+  expect is_clear(lipped, wall, -up)
+}
+
+test "a path is clear just when a walk in tiny steps meets no clay" (
+  lumps: [Lump; 3],
+  aim: Place,
+  heading: Place,
+) {
+  model = lumpy(lumps)
+  step = model.tolerance() / 8
+  for spot in all_spots(model, Ray {
+    origin: aim.direction() * -40.0,
+    direction: aim.direction(),
+  }) {
+    path = Ray { origin: spot.launch, direction: heading.direction() }
+    var at = 0.0, closest = F64.infinity(), in_clay = 0.0, most_in_clay = 0.0
+    while at < 60 {
+      distance = model.distance(path.at(at))
+      closest = min(closest, distance)
+      in_clay = if distance < 0 { in_clay + step } else { 0.0 }
+      most_in_clay = max(most_in_clay, in_clay)
+      at += step
+    }
+
+    // Either walk can miss clay that's thinner than its own step.
+    if is_clear(model, spot, path.direction) {
+      expect most_in_clay <= model.tolerance() + step
+    } else {
+      expect closest < step
+    }
+  }
+}
