@@ -1,0 +1,120 @@
+// Reads the potter's description of a model, which has a shape or a blend on each line.
+import vectors { vec2, vec3 }
+import ./shapes { Ball, Shape }
+import ./solid { Solid, Step }
+
+// Within these lengths, a ray's smallest step is never lost to rounding.
+const min_size = 0.01
+const max_length = 100_000.0
+
+pub table Problem | message: Str {
+  unknown_word    | "expected sphere, tube, turn, cut or blend"
+  bad_sphere      | "a sphere is written: sphere X,Y,Z,RADIUS"
+  bad_tube        | "a tube is written: tube X,Y,Z,RADIUS X,Y,Z,RADIUS ..."
+  bad_turn        | "a turned profile is written: turn [at X,Y,Z] RADIUS,HEIGHT RADIUS,HEIGHT ..."
+  bad_blend       | "a blend is written: blend WIDTH, with a width of 0 or more"
+  bad_cut         | "expected sphere, tube or turn after cut"
+  too_large       | "a length can't be over 100,000 mm"
+  too_thin        | "a radius has to be at least 0.01 mm"
+  negative_radius | "a profile's radius can't be negative"
+  flat_profile    | "a profile needs a radius and a height of at least 0.01 mm"
+  nothing_to_cut  | "there's no clay to cut yet"
+  no_shapes       | "the model has no shapes"
+}
+
+pub data Mistake { line_number: Int?, problem: Problem }
+
+pub fn Mistake.message(self) -> Text {
+  if @line_number is some(number) { "line {number}: {@problem.message}" } else { @problem.message }
+}
+
+pub fn parse(text: Str) -> Solid {
+  var steps = List<Step>(), blend = 0.0
+  for index, line in text.trim_prefix("\u{feff}").lines() {
+    (content, _) = line.cut('#')
+    words = content.words().list()
+    read_line(words, edit steps, edit blend) catch problem {
+      fail Mistake { line_number: index + 1, problem }
+    }
+  }
+
+  if steps.is_empty() { fail Mistake { line_number: none, problem: :no_shapes } }
+  Solid(steps)
+}
+
+fn read_line(words: [Str], edit steps: List<Step>, edit blend: F64) {
+  match words {
+    [] => {}
+    ["blend", ..] => blend = parse_blend(words[1..])
+    ["cut", ..] => {
+      shape = parse_shape(words[1..]) else fail Problem.bad_cut
+      if steps.is_empty() { fail Problem.nothing_to_cut }
+      steps.push(Step { action: :cut, shape, blend })
+    }
+    else => {
+      shape = parse_shape(words) else fail Problem.unknown_word
+      steps.push(Step { action: :add, shape, blend })
+    }
+  }
+}
+
+fn parse_blend(words: [Str]) -> F64 {
+  [word] = words else fail Problem.bad_blend
+  some([width]) = parse_lengths(word) else fail Problem.bad_blend
+  if width < 0 { fail Problem.bad_blend }
+  width
+}
+
+// Returns none if the first word isn't the name of a shape.
+fn parse_shape(words: [Str]) -> Shape? {
+  match words {
+    ["sphere", ..] => parse_sphere(words[1..])
+    ["tube", ..] => parse_tube(words[1..])
+    ["turn", "at", base, ..] => parse_turn(base, words[3..])
+    ["turn", ..] => parse_turn("0,0,0", words[1..])
+    else => none
+  }
+}
+
+fn parse_sphere(words: [Str]) -> Shape {
+  [word] = words else fail Problem.bad_sphere
+  shapes.sphere(parse_ball(word) else fail Problem.bad_sphere)
+}
+
+fn parse_tube(words: [Str]) -> Shape {
+  if words.size < 2 { fail Problem.bad_tube }
+  shapes.tube(words.map(word => parse_ball(word) else fail Problem.bad_tube))
+}
+
+fn parse_turn(base: Str, words: [Str]) -> Shape {
+  some([x, y, z]) = parse_lengths(base) else fail Problem.bad_turn
+  if words.size < 2 { fail Problem.bad_turn }
+  profile = words.map(word => {
+    some([radius, height]) = parse_lengths(word) else fail Problem.bad_turn
+    if radius < 0 { fail Problem.negative_radius }
+    vec2(radius, height)
+  })
+
+  shape = shapes.turned(vec3(x, y, z), profile)
+  sides = shape.bounds.sides()
+  if sides.x < 2 * min_size or sides.z < min_size { fail Problem.flat_profile }
+  shape
+}
+
+fn parse_ball(word: Str) -> Ball? {
+  [x, y, z, radius] = try parse_lengths(word) else return none
+  if radius < min_size { fail Problem.too_thin }
+  Ball { center: vec3(x, y, z), radius }
+}
+
+// Returns none unless the word is numbers with commas between them.
+fn parse_lengths(word: Str) -> List<F64>? {
+  var lengths = List<F64>()
+  for part in word.split(',') {
+    length = try part.to_float()
+    if length.abs() > max_length { fail Problem.too_large }
+    lengths.push(length)
+  }
+
+  lengths
+}

@@ -1,0 +1,63 @@
+import ./fixtures { add, ball, origin }
+
+const every_part = """
+  # A comment
+  turn 20,0 30,40   # another
+
+  blend 2.5
+  tube 0,0,0,3  0,-9,1,2
+  turn at 1,2,3 5,0 0,8
+  cut sphere 0,0,0,4
+  """
+
+test "each line becomes a step, with the blend that's in force" {
+  handle = [Ball { center: origin, radius: 3 }, Ball { center: vec3(0.0, -9.0, 1.0), radius: 2 }]
+  expect parse(every_part) == Solid([
+    add(shapes.turned(origin, [vec2(20.0, 0.0), vec2(30.0, 40.0)])),
+    add(shapes.tube(handle), blend: 2.5),
+    add(shapes.turned(vec3(1.0, 2.0, 3.0), [vec2(5.0, 0.0), vec2(0.0, 8.0)]), blend: 2.5),
+    Step { action: :cut, shape: ball(origin, 4), blend: 2.5 },
+  ])
+}
+
+test "a file from a Windows editor reads the same" {
+  expect parse("\u{feff}" + every_part.replace("\n", "\r\n")) == parse(every_part)
+}
+
+test "a mistake is reported with its line" {
+  cases: List<(Str, Problem)> = [
+    ("cube 1", :unknown_word),
+    ("sphere 0,0,0", :bad_sphere),
+    ("sphere 0,0,0,nan", :bad_sphere),
+    ("sphere 0,0,0,1 0,0,0,1", :bad_sphere),
+    ("sphere 0,0,0,0", :too_thin),
+    ("sphere -100001,0,0,1", :too_large),
+    ("tube 0,0,0,1", :bad_tube),
+    ("tube 0,0,0,1 0,0,5", :bad_tube),
+    ("turn 5,0", :bad_turn),
+    ("turn at 0,0 5,0 5,5", :bad_turn),
+    ("turn 5,0 -1,5", :negative_radius),
+    ("turn 5,0 9,0", :flat_profile),
+    ("turn 0,0 0,9", :flat_profile),
+    ("blend -1", :bad_blend),
+    ("cut blend 1", :bad_cut),
+    ("cut sphere 0,0,0,1", :nothing_to_cut),
+  ]
+  for (line, expected) in cases {
+    _ = parse("# First\n{line}") catch mistake {
+      expect mistake == Mistake { line_number: 2, problem: expected }
+      continue
+    }
+
+    panic("a bad line was accepted")
+  }
+
+  expect parse("blend 3") fails Mistake { problem: :no_shapes, .. }
+}
+
+test "a damaged description is read or refused" (position: u16, new_byte: u8?) {
+  var input = copy every_part.bytes
+  index = Int(position) % input.size
+  if new_byte is some(byte) { input[index] = byte } else { input.truncate(index) }
+  _ = parse(input.utf8_lossy()) catch _ { return }
+}
