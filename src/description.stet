@@ -1,5 +1,6 @@
 // Reads the potter's description of a model, which has a shape or a blend on each line.
-import vectors { vec2, vec3 }
+import vectors { vec3, vec4 }
+import ./curves { Corner, Point }
 import ./shapes { Ball, Shape }
 import ./solid { Solid, Step }
 
@@ -78,33 +79,47 @@ fn parse_shape(words: [Str]) -> Shape? {
 
 fn parse_sphere(words: [Str]) -> Shape {
   [word] = words else fail Problem.bad_sphere
-  shapes.sphere(parse_ball(word) else fail Problem.bad_sphere)
+  shapes.sphere(to_ball(parse_ball(word) else fail Problem.bad_sphere))
 }
 
 fn parse_tube(words: [Str]) -> Shape {
-  if words.size < 2 { fail Problem.bad_tube }
-  shapes.tube(words.map(word => parse_ball(word) else fail Problem.bad_tube))
+  path = parse_path(words, parse_ball) else fail Problem.bad_tube
+  shapes.tube(path.map(to_ball))
 }
 
 fn parse_turn(base: Str, words: [Str]) -> Shape {
   some([x, y, z]) = parse_lengths(base) else fail Problem.bad_turn
-  if words.size < 2 { fail Problem.bad_turn }
-  profile = words.map(word => {
-    some([radius, height]) = parse_lengths(word) else fail Problem.bad_turn
-    if radius < 0 { fail Problem.negative_radius }
-    vec2(radius, height)
-  })
-
-  shape = shapes.turned(vec3(x, y, z), profile)
+  path = parse_path(words, parse_profile_point) else fail Problem.bad_turn
+  shape = shapes.turned(vec3(x, y, z), path.map(point => point.xy()))
   sides = shape.bounds.sides()
   if sides.x < 2 * min_size or sides.z < min_size { fail Problem.flat_profile }
   shape
 }
 
-fn parse_ball(word: Str) -> Ball? {
+// Reads two or more points. A ~ in front of one rounds that corner.
+fn parse_path(words: [Str], parse_point: fn(Str) -> Point? fails Problem) -> List<Point>? {
+  if words.size < 2 { return none }
+  var corners = List<Corner>()
+  for word in words {
+    point = try parse_point(word.trim_prefix("~"))
+    corners.push(Corner { point, is_rounded: word.starts_with("~") })
+  }
+
+  curves.flatten(corners)
+}
+
+fn parse_ball(word: Str) -> Point? {
   [x, y, z, radius] = try parse_lengths(word) else return none
   if radius < min_size { fail Problem.too_thin }
-  Ball { center: vec3(x, y, z), radius }
+  vec4(x, y, z, radius)
+}
+
+fn to_ball(point: Point) -> Ball { Ball { center: point.xyz(), radius: point.w } }
+
+fn parse_profile_point(word: Str) -> Point? {
+  [radius, height] = try parse_lengths(word) else return none
+  if radius < 0 { fail Problem.negative_radius }
+  vec4(radius, height, 0.0, 0.0)
 }
 
 // Returns none unless the word is numbers with commas between them.

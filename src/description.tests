@@ -1,3 +1,4 @@
+import vectors { vec2 }
 import ./fixtures { add, ball, origin }
 
 const every_part = """
@@ -18,6 +19,14 @@ test "each line becomes a step, with the blend that's in force" {
     add(shapes.turned(vec3(1.0, 2.0, 3.0), [vec2(5.0, 0.0), vec2(0.0, 8.0)]), blend: 2.5),
     Step { action: :cut, shape: ball(origin, 4), blend: 2.5 },
   ])
+}
+
+test "a ~ rounds a corner of a profile or a tube" {
+  corner = vec3(19.0, 0.0, 1.0)
+  expect parse("turn 0,0 20,0 20,20").distance(corner) < 0
+  expect parse("turn 0,0 ~20,0 20,20").distance(corner) > 0
+  expect parse("tube 0,0,0,2 20,0,0,2 20,0,20,2").distance(corner) < 0
+  expect parse("tube 0,0,0,2 ~20,0,0,2 20,0,20,2").distance(corner) > 0
 }
 
 test "a file from a Windows editor reads the same" {
