@@ -1,0 +1,156 @@
+// Picks a few pulls that between them free the most samples. There's no geometry here: pulls and
+// samples are positions in a table.
+import math
+
+// `frees[pull][sample]` says whether that sample's path along that pull is clear.
+pub data Reach { areas: List<F64>, frees: List<List<Bool>> }
+  where every row in frees { row.size == areas.size }
+
+pub spec fn Reach.has_pulls(self, chosen: [Size]) -> Bool {
+  every pull in chosen { pull < @frees.size }
+}
+
+pub spec fn Reach.can_free(self, pull: Int, sample: Int) -> Bool {
+  0 <= pull < @frees.size and 0 <= sample < @frees[pull].size and @frees[pull][sample]
+}
+
+// Of the chosen pulls, just the one at this position frees the sample.
+pub spec fn Reach.alone_frees(self, chosen: [Size], at: Int, sample: Int) -> Bool {
+  every other, pull in chosen { @can_free(pull, sample) == (other == at) }
+}
+
+pub spec fn Reach.needs_each(self, chosen: [Size]) -> Bool {
+  every at in 0..chosen.size {
+    any sample in 0..@areas.size { @alone_frees(chosen, at, sample) }
+  }
+}
+
+pub spec fn Reach.leaves(self, chosen: [Size], sample: Int) -> Bool {
+  every pull in chosen { not @can_free(pull, sample) }
+}
+
+pub spec fn Reach.frees_all_it_can(self, chosen: [Size]) -> Bool {
+  every sample in 0..@areas.size {
+    if @leaves(chosen, sample) {
+      every pull in 0..@frees.size { not @can_free(pull, sample) }
+    }
+  }
+}
+
+// Picks greedily from nothing, and again after each opening, because the pull that frees the most
+// by itself often belongs to no good mold. The least trapped area wins, then the fewest pulls, and
+// then the earliest opening.
+pub fn Reach.choose(self, openings: [List<Size>], limit: Size) -> List<Size> {
+  require every opening in openings {
+    every pull in opening { pull < @frees.size }
+  }
+
+  claim @has_pulls(result) and result.size <= limit
+  claim @needs_each(result)
+  claim result.size == limit or @frees_all_it_can(result)
+
+  var best = @complete([], limit)
+  for opening in reverse openings {
+    if opening.size > limit { continue }
+    chosen = @complete(opening, limit)
+    if (@trapped_area(chosen), chosen.size) <= (@trapped_area(best), best.size) { best = chosen }
+  }
+
+  best
+}
+
+// Adds the pull that frees the most new area, for as long as there's room and one frees anything.
+fn Reach.complete(self, opening: [Size], limit: Size) -> List<Size> {
+  proved require @has_pulls(opening) and opening.size <= limit
+  claim @has_pulls(result) and result.size <= limit
+  claim @needs_each(result)
+  claim result.size == limit or @frees_all_it_can(result)
+
+  var chosen = @without_spares(opening)
+  while chosen.size < limit {
+    next = @best_addition(chosen) else break
+    chosen.push(next)
+    chosen = @without_spares(chosen)
+  }
+
+  chosen
+}
+
+// Later pulls may free all that an earlier one did, which leaves it nothing to do.
+fn Reach.without_spares(self, pulls: [Size]) -> List<Size> {
+  proved require @has_pulls(pulls)
+  claim @has_pulls(result) and result.size <= pulls.size
+  claim @needs_each(result)
+
+  var chosen = copy pulls
+  while @find_spare(chosen) is some(at) { _ = chosen.remove(at) }
+  chosen
+}
+
+fn Reach.find_spare(self, chosen: [Size]) -> Size? {
+  proved require @has_pulls(chosen)
+  claim if result is some(at) { at < chosen.size } else { @needs_each(chosen) }
+
+  for at in 0..chosen.size {
+    if @find_own_sample(chosen, at) is none { return at }
+  }
+
+  none
+}
+
+fn Reach.find_own_sample(self, chosen: [Size], at: Size) -> Size? {
+  proved require @has_pulls(chosen)
+  claim if result is some(sample) { sample < @areas.size and @alone_frees(chosen, at, sample) }
+
+  for sample in 0..@areas.size {
+    if @is_own_sample(chosen, at, sample) { return sample }
+  }
+
+  none
+}
+
+fn Reach.is_own_sample(self, chosen: [Size], at: Size, sample: Size) -> Bool {
+  proved require @has_pulls(chosen) and sample < @areas.size
+  claim result == @alone_frees(chosen, at, sample)
+
+  for other, pull in chosen {
+    if @frees[pull][sample] != (other == at) { return false }
+  }
+
+  true
+}
+
+fn Reach.best_addition(self, chosen: [Size]) -> Size? {
+  proved require @has_pulls(chosen)
+  claim if result is some(pull) { pull < @frees.size } else { @frees_all_it_can(chosen) }
+
+  trapped = @trapped(chosen)
+  var best: Size? = none, best_gain = 0.0
+  for pull, row in @frees {
+    if not trapped.any(sample => row[sample]) { continue }
+    gain = math.sum_of(trapped, sample => if row[sample] { @areas[sample] } else { 0.0 })
+    if best is none or gain > best_gain {
+      best = pull
+      best_gain = gain
+    }
+  }
+
+  best
+}
+
+fn Reach.trapped(self, chosen: [Size]) -> List<Size> {
+  claim every sample in 0..@areas.size {
+    if @leaves(chosen, sample) { result.has(sample) }
+  }
+
+  var trapped = List<Size>()
+  for sample in 0..@areas.size {
+    if not chosen.any(pull => @frees[pull][sample]) { trapped.push(sample) }
+  }
+
+  trapped
+}
+
+fn Reach.trapped_area(self, chosen: [Size]) -> F64 {
+  math.sum_of(@trapped(chosen), sample => @areas[sample])
+}
