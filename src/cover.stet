@@ -38,8 +38,7 @@ pub spec fn Reach.frees_all_it_can(self, chosen: [Size]) -> Bool {
 }
 
 // Picks greedily from nothing, and again after each opening, because the pull that frees the most
-// by itself often belongs to no good mold. The least trapped area wins, then the fewest pulls, and
-// then the earliest opening.
+// by itself often belongs to no good mold.
 pub fn Reach.choose(self, openings: [List<Size>], limit: Size) -> List<Size> {
   require every opening in openings {
     every pull in opening { pull < @frees.size }
@@ -50,10 +49,10 @@ pub fn Reach.choose(self, openings: [List<Size>], limit: Size) -> List<Size> {
   claim result.size == limit or @frees_all_it_can(result)
 
   var best = @complete([], limit)
-  for opening in reverse openings {
+  for opening in openings {
     if opening.size > limit { continue }
     chosen = @complete(opening, limit)
-    if (@trapped_area(chosen), chosen.size) <= (@trapped_area(best), best.size) { best = chosen }
+    if @cost(chosen) < @cost(best) { best = chosen }
   }
 
   best
@@ -151,6 +150,7 @@ fn Reach.trapped(self, chosen: [Size]) -> List<Size> {
   trapped
 }
 
-fn Reach.trapped_area(self, chosen: [Size]) -> F64 {
-  math.sum_of(@trapped(chosen), sample => @areas[sample])
+// The least trapped area wins, then the fewest pulls, and then those that are listed earliest.
+fn Reach.cost(self, chosen: [Size]) -> (F64, Int, Int) {
+  (math.sum_of(@trapped(chosen), sample => @areas[sample]), chosen.size, chosen.sum())
 }

@@ -1,0 +1,92 @@
+// Plans the mold: which pieces it has, and which of them takes each sample.
+import parallel
+import ./cover { Reach }
+import ./geometry { Vec3 }
+import ./pulls { Pull, candidates }
+import ./rays { Spot }
+import ./samples { Sample }
+import ./solid { Solid }
+
+// A piece is a position in the mold's list of pieces.
+pub type Fate = piece(Size) | trapped
+
+pub fn frees(solid: Solid, pull: Pull, spot: Spot) -> Bool {
+  rays.is_clear(solid, spot, pull.direction())
+}
+
+pub spec fn is_true_fate(solid: Solid, pieces: [Pull], spot: Spot, fate: Fate) -> Bool {
+  match fate {
+    :piece(at) => at < pieces.size and frees(solid, pieces[at], spot)
+    :trapped => every pull in pieces { not frees(solid, pull, spot) }
+  }
+}
+
+pub spec fn alone_frees(solid: Solid, pieces: [Pull], at: Int, spot: Spot) -> Bool {
+  every other, pull in pieces { frees(solid, pull, spot) == (other == at) }
+}
+
+pub type Mold {
+  pub readonly solid: Solid,
+  pub readonly samples: List<Sample>,
+  pub readonly pieces: List<Pull>,
+  pub readonly fates: List<Fate>,
+}
+  // Every sample has exactly one piece, or is trapped.
+  claim @fates.size == @samples.size
+
+  // A sample's path is clear along its piece's pull. If it's trapped, no piece has a clear path.
+  claim every at, sample in @samples { is_true_fate(@solid, @pieces, sample.spot, @fates[at]) }
+
+  // Every piece frees a sample that the others can't.
+  claim every at in 0..@pieces.size {
+    any sample in @samples { alone_frees(@solid, @pieces, at, sample.spot) }
+  }
+
+pub fn plan(solid: Solid, samples: [Sample], max_pieces: Size) -> Mold {
+  claim identical(result.solid, solid) and identical(result.samples[..], samples)
+  claim result.pieces.size <= max_pieces
+
+  // While there's room for another piece, a sample is trapped only if no candidate at all frees it.
+  claim if result.pieces.size < max_pieces {
+    every at, sample in samples {
+      if result.fates[at] is :trapped {
+        every pull in candidates { not frees(solid, pull, sample.spot) }
+      }
+    }
+  }
+
+  chosen = cast_rays(solid, samples).choose(pulls.opposite_pairs(), max_pieces)
+  pieces = chosen.map(at => candidates[at])
+  fates = parallel.map(samples, sample => fate_of(solid, pieces, sample.spot))
+  Mold { solid, samples, pieces, fates }
+}
+
+fn cast_rays(solid: Solid, samples: [Sample]) -> Reach {
+  Reach {
+    areas: samples.map(sample => sample.area),
+    frees: parallel.map(candidates, pull => samples.map(sample => frees(solid, pull, sample.spot))),
+  }
+}
+
+// Gives the spot to the piece that suits it best, of those whose path is clear.
+pub fn fate_of(solid: Solid, pieces: [Pull], spot: Spot) -> Fate {
+  claim is_true_fate(solid, pieces, spot, result)
+
+  var fate: Fate = :trapped, best = 0.0
+  for at, pull in pieces {
+    fit = suitability(solid, spot, pull.direction())
+    if (fate is :trapped or fit > best) and frees(solid, pull, spot) {
+      fate = :piece(at)
+      best = fit
+    }
+  }
+
+  fate
+}
+
+// The pull that leaves the surface most squarely is best. The small second term only settles ties,
+// so that two side pieces divide a flat top down its middle.
+fn suitability(solid: Solid, spot: Spot, pull: Vec3) -> F64 {
+  outward = (spot.point - solid.bounds.center()) / solid.bounds.longest_side()
+  spot.normal.dot(pull) + outward.dot(pull) / 1000
+}

@@ -1,0 +1,74 @@
+import ./description
+import ./fixtures { hollow_ball, spool }
+
+fn planned(model: Solid, max_pieces: Size = 4) -> Mold {
+  plan(model, samples.spread(model, 12), max_pieces)
+}
+
+fn Mold.pull_names(self) -> List<Text> { @pieces.map(pull => pull.describe()) }
+
+test "a ball parts at its equator" {
+  mold = planned(description.parse("sphere 0,0,0,20"))
+  expect mold.pull_names() == ["straight up", "straight down"]
+  expect not mold.fates.has(:trapped)
+  for at, sample in mold.samples {
+    if sample.spot.point.z > 0.01 { expect mold.fates[at] == :piece(0) }
+    if sample.spot.point.z < -0.01 { expect mold.fates[at] == :piece(1) }
+  }
+}
+
+test "a spool parts down the middle, flat faces and all" {
+  mold = planned(spool())
+  expect mold.pull_names() == ["to the front", "to the back"]
+  for at, sample in mold.samples {
+    if sample.spot.point.y < -0.01 { expect mold.fates[at] == :piece(0) }
+    if sample.spot.point.y > 0.01 { expect mold.fates[at] == :piece(1) }
+  }
+}
+
+test "a hollow foot needs a third piece" {
+  goblet = description.parse("turn 12,5 12,0 20,0 20,8 8,15 20,30")
+  expect planned(goblet).pull_names() == ["to the front", "to the back", "straight down"]
+  expect not planned(goblet).fates.has(:trapped)
+  expect planned(goblet, max_pieces: 2).fates.has(:trapped)
+}
+
+test "a sealed hollow is trapped, and no piece is wasted on it" {
+  mold = planned(hollow_ball())
+  expect mold.pieces.size == 2
+  for at, sample in mold.samples {
+    expect (mold.fates[at] == :trapped) == (sample.spot.point.length() < 15)
+  }
+}
+
+// This uses the formula for a line and a sphere, and none of the program's rays.
+test "fates agree with exact geometry, for a cluster of balls" (
+  others: [fixtures.Place; 3],
+  has_third_piece: Bool,
+) {
+  centers = others.map(place => place.point())
+  model = Solid(centers.map(center => fixtures.add(fixtures.ball(center, 5))))
+  mold = plan(model, samples.spread(model, 4), if has_third_piece { 3 } else { 2 })
+  slack = 2 * model.tolerance()
+  for at, sample in mold.samples {
+    gaps =
+      mold.pieces.map(pull => closest_approach(sample.spot.point, pull.direction(), centers) - 5)
+    match mold.fates[at] {
+      :piece(piece) => expect gaps[piece] > -slack
+      :trapped => expect gaps.all(gap => gap < slack)
+    }
+  }
+}
+
+// How near a ray comes to any of the centers that are ahead of it.
+fn closest_approach(from: Vec3, direction: Vec3, centers: [Vec3]) -> F64 {
+  var closest = F64.infinity()
+  for center in centers {
+    ahead = (center - from).dot(direction)
+    if ahead > 0 {
+      closest = min(closest, (from + direction * ahead - center).length())
+    }
+  }
+
+  closest
+}
