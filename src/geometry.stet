@@ -23,3 +23,9 @@ pub fn Bounds.joined(self, other: Bounds) -> Bounds {
 pub fn Bounds.center(self) -> Vec3 { @low.mix(@high, 0.5) }
 pub fn Bounds.sides(self) -> Vec3 { @high - @low }
 pub fn Bounds.longest_side(self) -> F64 { @sides().max_abs_component() }
+
+pub fn Bounds.around(points: [Vec3]) -> Bounds {
+  var bounds = Bounds.empty()
+  for point in points { bounds = bounds.joined(Bounds.at(point)) }
+  bounds
+}
