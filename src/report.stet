@@ -1,0 +1,57 @@
+// Puts the findings into words.
+import unicode
+import ./findings { Findings }
+import ./geometry { Vec3 }
+
+pub fn piece_name(piece: Int) -> Text { "{Char(u8(65 + piece))}" }
+
+pub fn verdict(found: Findings) -> Text {
+  pieces = found.shares.size.with_noun("piece", "pieces")
+  if found.undercuts.is_empty() { return "The mold releases in {pieces}." }
+  places = found.undercuts.size.with_noun("undercut", "undercuts")
+  "The mold locks: with {pieces}, {area_text(found.trapped_area())} is trapped in {places}."
+}
+
+pub fn full_text(found: Findings) -> Text {
+  undercuts = if found.undercuts.is_empty() { "" } else { "\n{undercut_table(found)}" }
+  "{verdict(found)}\n\n{piece_table(found)}{undercuts}"
+}
+
+fn piece_table(found: Findings) -> Text {
+  var rows: List<List<Text>> = [
+    ["Piece", "Pull", "Takes", "Only it frees", "Under {found.min_draft}° draft"],
+  ]
+  for piece, share in found.shares {
+    rows.push([
+      piece_name(piece),
+      share.pull.describe(),
+      area_text(share.area),
+      area_text(share.sole),
+      area_text(share.barely_sloped),
+    ])
+  }
+
+  unicode.format_table(rows, [:left, :left, :right, :right, :right])
+}
+
+fn undercut_table(found: Findings) -> Text {
+  var rows: List<List<Text>> = [["Undercut", "Area", "Near x,y,z"]]
+  for at, undercut in found.undercuts {
+    rows.push(["{at + 1}", area_text(undercut.area), point_text(undercut.point)])
+  }
+
+  unicode.format_table(rows, [:left, :right])
+}
+
+// A tiny area can still lock a mold, so it's never rounded to nothing.
+pub fn area_text(area: F64) -> Text {
+  if 0 < area < 1 { "<1 mm²" } else { "{whole(area).with_commas()} mm²" }
+}
+
+fn point_text(point: Vec3) -> Text { "{whole(point.x)},{whole(point.y)},{whole(point.z)}" }
+
+fn whole(x: F64) -> Int {
+  x.round().to_int() else panic("a model's lengths are limited")
+}
+
+expect [0.0, 0.2, 1234.5].map(area_text) == ["0 mm²", "<1 mm²", "1,235 mm²"]
