@@ -1,7 +1,8 @@
 // Reads the potter's description of a model, which has a shape or a blend on each line.
 import vectors { vec3, vec4 }
 import ./curves { Corner, Point }
-import ./shapes { Ball, Shape }
+import ./geometry { Ball }
+import ./shapes { Shape }
 import ./solid { Solid, Step }
 
 // Within these lengths, a ray's smallest step is never lost to rounding.

@@ -1,7 +1,7 @@
 // Models that several modules' tests share.
 import vectors { vec2, vec3 }
-import ./geometry { Vec3 }
-import ./shapes { Ball, Shape }
+import ./geometry { Ball, Vec3 }
+import ./shapes { Shape }
 import ./solid { Action, Solid, Step }
 
 pub const origin: Vec3 = vec3(0.0, 0.0, 0.0)

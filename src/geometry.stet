@@ -1,4 +1,4 @@
-// Points and boxes. Lengths are in millimeters, with x to the right, y to the back and z up.
+// Points, boxes and balls. Lengths are in millimeters, with x to the right, y to the back and z up.
 import vectors { vec3 }
 
 pub type Vec2 = vectors.Vec2<F64>
@@ -24,8 +24,16 @@ pub fn Bounds.center(self) -> Vec3 { @low.mix(@high, 0.5) }
 pub fn Bounds.sides(self) -> Vec3 { @high - @low }
 pub fn Bounds.longest_side(self) -> F64 { @sides().max_abs_component() }
 
+// This is 0 inside the box.
+pub fn Bounds.distance(self, point: Vec3) -> F64 { (point - point.max(@low).min(@high)).length() }
+
 pub fn Bounds.around(points: [Vec3]) -> Bounds {
   var bounds = Bounds.empty()
   for point in points { bounds = bounds.joined(Bounds.at(point)) }
   bounds
 }
+
+pub data Ball { center: Vec3, radius: F64 }
+
+pub fn Ball.distance(self, point: Vec3) -> F64 { (point - @center).length() - @radius }
+pub fn Ball.bounds(self) -> Bounds { Bounds.at(@center).grown(@radius) }

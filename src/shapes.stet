@@ -1,46 +1,11 @@
 // Spheres, tubes and turned profiles, each as a signed distance: how far a point is from the
 // surface, negative inside.
 import vectors { vec2, vec3 }
-import ./geometry { Bounds, Vec2, Vec3 }
-
-pub data Ball { center: Vec3, radius: F64 }
-
-fn Ball.distance(self, point: Vec3) -> F64 { (point - @center).length() - @radius }
-fn Ball.bounds(self) -> Bounds { Bounds.at(@center).grown(@radius) }
-
-// What a ball sweeps as it moves along `axis`, while its radius grows by `taper` per millimeter.
-type Link { start: Ball, axis: Vec3, length: F64, taper: F64, lean: F64 }
-
-fn Link.new(start: Ball, end: Ball) -> Link {
-  span = end.center - start.center
-  length = span.length()
-  if length <= (end.radius - start.radius).abs() {
-    outer = if start.radius > end.radius { start } else { end }
-    return Link { start: outer, axis: vec3(0.0, 0.0, 1.0), length: 0, taper: 0, lean: 0 }
-  }
-
-  taper = (end.radius - start.radius) / length
-  Link { start, axis: span / length, length, taper, lean: taper.asin().tan() }
-}
-
-fn Link.distance(self, point: Vec3) -> F64 {
-  offset = point - @start.center
-  along = offset.dot(@axis)
-  across = (offset - @axis * along).length()
-
-  // On a taper, the nearest ball isn't level with the point, but toward the thick end.
-  nearest = (along + across * @lean).clamp(0, @length)
-  vec2(along - nearest, across).length() - (@start.radius + @taper * nearest)
-}
+import ./chains { Chain }
+import ./geometry { Ball, Bounds, Vec2, Vec3 }
 
 // A straight part of a profile, in which x is the radius and y is the height.
 type Edge { from: Vec2, to: Vec2 }
-
-fn Edge.distance(self, point: Vec2) -> F64 {
-  span = @to - @from
-  offset = point - @from
-  (offset - span * (offset.dot(span) / span.length_squared()).clamp(0, 1)).length()
-}
 
 // Whether a level line from the point, heading away from the axis, crosses this edge.
 fn Edge.is_outward_of(self, point: Vec2) -> Bool {
@@ -48,7 +13,35 @@ fn Edge.is_outward_of(self, point: Vec2) -> Bool {
   point.x < @from.mix(@to, (point.y - @from.y) / (@to.y - @from.y)).x
 }
 
-type Form = sphere(Ball) | tube(List<Link>) | turned(base: Vec3, edges: List<Edge>)
+const band_count = 64
+
+// A profile's edges, filed under each band of heights that they pass through.
+type Section { bottom: F64, bands_per_mm: F64, bands: List<List<Edge>> }
+
+fn Section.new(edges: [Edge], bottom: F64, height: F64) -> Section {
+  var section = Section {
+    bottom,
+    bands_per_mm: F64(band_count) / height,
+    bands: List.filled(band_count, List<Edge>()),
+  }
+
+  for edge in edges {
+    (from, to) = (section.band_at(edge.from.y), section.band_at(edge.to.y))
+    for band in min(from, to)..=max(from, to) { section.bands[band].push(edge) }
+  }
+
+  section
+}
+
+fn Section.band_at(self, height: F64) -> Int {
+  ((height - @bottom) * @bands_per_mm).to_int_clamped(0, band_count - 1)
+}
+
+fn Section.encloses(self, point: Vec2) -> Bool {
+  @bands[@band_at(point.y)].count(edge => edge.is_outward_of(point)) % 2 == 1
+}
+
+type Form = sphere(Ball) | tube(Chain) | turned(base: Vec3, outline: Chain, section: Section)
 pub type Shape { form: Form, pub readonly bounds: Bounds }
 
 pub fn sphere(ball: Ball) -> Shape { Shape { form: :sphere(ball), bounds: ball.bounds() } }
@@ -59,8 +52,7 @@ pub fn tube(balls: [Ball]) -> Shape {
 
   var bounds = Bounds.empty()
   for ball in balls { bounds = bounds.joined(ball.bounds()) }
-  links = List.filled_by(balls.size - 1, at => Link(balls[at], balls[at + 1]))
-  Shape { form: :tube(links), bounds }
+  Shape { form: :tube(Chain([balls])), bounds }
 }
 
 // A profile of (radius, height) points, spun around the upright line through `base`. Both ends of
@@ -68,41 +60,33 @@ pub fn tube(balls: [Ball]) -> Shape {
 pub fn turned(base: Vec3, profile: [Vec2]) -> Shape {
   require profile.size >= 2
 
-  var bounds = Bounds.empty(), edges = List<Edge>(), from = vec2(0.0, profile[0].y)
+  var from = vec2(0.0, profile[0].y)
+  var bounds = Bounds.empty(), edges = List<Edge>(), stretches: List<List<Ball>> = [[dot_at(from)]]
   for to in profile + [vec2(0.0, profile[profile.size - 1].y)] {
     rim = Bounds { low: base + vec3(-to.x, -to.x, to.y), high: base + vec3(to.x, to.x, to.y) }
     bounds = bounds.joined(rim)
-    is_on_axis = from.x == 0 and to.x == 0
-    if (to - from).length_squared() > 0 and not is_on_axis { edges.push(Edge { from, to }) }
+    edges.push(Edge { from, to })
+
+    // Where the profile runs along the axis, it makes no surface.
+    if from.x == 0 and to.x == 0 { stretches.push([]) }
+    stretches[stretches.size - 1].push(dot_at(to))
     from = to
   }
 
-  Shape { form: :turned(base, edges), bounds }
+  section = Section(edges, bounds.low.z - base.z, bounds.sides().z)
+  Shape { form: :turned(base, Chain(stretches), section), bounds }
 }
+
+fn dot_at(point: Vec2) -> Ball { Ball { center: vec3(point.x, point.y, 0.0), radius: 0 } }
 
 pub fn Shape.distance(self, point: Vec3) -> F64 {
   match @form {
     :sphere(ball) => ball.distance(point)
-    :tube(links) => tube_distance(links, point)
-    :turned(base, edges) => {
+    :tube(chain) => chain.distance(point)
+    :turned(base, outline, section) => {
       offset = point - base
-      profile_distance(edges, vec2(offset.xy().length(), offset.z))
+      flat = vec3(offset.xy().length(), offset.z, 0.0)
+      if section.encloses(flat.xy()) { -outline.distance(flat) } else { outline.distance(flat) }
     }
   }
-}
-
-fn tube_distance(links: [Link], point: Vec3) -> F64 {
-  var nearest = F64.infinity()
-  for link in links { nearest = min(nearest, link.distance(point)) }
-  nearest
-}
-
-fn profile_distance(edges: [Edge], point: Vec2) -> F64 {
-  var nearest = F64.infinity(), is_inside = false
-  for edge in edges {
-    nearest = min(nearest, edge.distance(point))
-    if edge.is_outward_of(point) { is_inside = not is_inside }
-  }
-
-  if is_inside { -nearest } else { nearest }
 }

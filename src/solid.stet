@@ -7,6 +7,12 @@ pub type Action = add | cut
 // `blend` is the gap below which this shape and the clay before it run together. 0 is a sharp join.
 pub data Step { action: Action, shape: Shape, blend: F64 }
 
+// Whether the shape is plainly too far away to change a point's distance from the clay so far.
+fn Step.is_out_of_reach(self, point: Vec3, distance: F64) -> Bool {
+  to_box = @shape.bounds.distance(point)
+  to_box > 0 and to_box > @blend + if @action == :add { distance } else { -distance }
+}
+
 pub type Solid { steps: List<Step>, pub readonly bounds: Bounds }
 
 pub fn Solid.new(take steps: List<Step>) -> Solid {
@@ -28,6 +34,7 @@ pub fn Solid.new(take steps: List<Step>) -> Solid {
 pub fn Solid.distance(self, point: Vec3) -> F64 {
   var distance = F64.infinity()
   for step in @steps {
+    if step.is_out_of_reach(point, distance) { continue }
     to_shape = step.shape.distance(point)
     distance = match step.action {
       :add => smooth_min(distance, to_shape, step.blend)

@@ -24,3 +24,14 @@ test "the bounds allow for blends that swell the clay" {
   expect model.bounds.high.x == 13.125
   expect model.distance(right * 13.125) == 0
 }
+
+test "skipping far shapes changes no distance" (lumps: [Lump; 3], place: Place) {
+  model = lumpy(lumps)
+  var plain = F64.infinity()
+  for step in model.steps {
+    sign = if step.action == :add { 1.0 } else { -1.0 }
+    plain = sign * smooth_min(sign * plain, step.shape.distance(place.point()), step.blend)
+  }
+
+  expect model.distance(place.point()).is_near(plain, 1e-9)
+}
