@@ -1,0 +1,86 @@
+// Looks at the mold from one direction. Each pixel's spot is judged by the same rule as a sample,
+// so the borders between pieces are as sharp as the picture, whatever the samples' spacing.
+import parallel
+import vectors { vec2, vec3 }
+import ./findings { MinDraft }
+import ./geometry { Ball, Bounds, Vec2, Vec3 }
+import ./mold { Fate, Mold }
+import ./pulls { Pull }
+import ./rays { Ray, Spot }
+
+// A camera without perspective. `toward` points from the model to the viewer.
+pub data Camera { frame: Ball, right: Vec3, up: Vec3, toward: Vec3 }
+
+pub fn Camera.new(frame: Ball, from: Pull) -> Camera {
+  around = F64(from.bearing).to_radians()
+  right = vec3(around.cos(), around.sin(), 0.0)
+  Camera { frame, right, up: from.direction().cross(right), toward: from.direction() }
+}
+
+// How an offset looks on the page, where y goes down.
+pub fn Camera.flatten(self, offset: Vec3) -> Vec2 { vec2(offset.dot(@right), -offset.dot(@up)) }
+
+// The frame spans -1 to 1 each way.
+pub fn Camera.project(self, point: Vec3) -> Vec2 { @flatten(point - @frame.center) / @frame.radius }
+
+// A ball that holds the samples, with room for the surface between them.
+pub fn frame_around(planned: Mold, spacing: F64) -> Ball {
+  points = planned.samples.map(sample => sample.spot.point)
+  center = Bounds.around(points).center()
+  var radius = 0.0
+  for point in points { radius = max(radius, (point - center).length()) }
+  Ball { center, radius: radius + spacing }
+}
+
+// `light` goes from 0 to 1.
+pub data Pixel { spot: Spot, fate: Fate, is_barely_sloped: Bool, light: F64 }
+
+// The pixels are a square, row by row, and are none where there's no clay.
+pub data View { camera: Camera, side: Int, pixels: List<Pixel?> }
+
+pub fn View.new(planned: Mold, camera: Camera, side: Int, min_draft: MinDraft) -> View {
+  pixels = parallel.filled_by(side * side, at => {
+    // The outermost pixels stay empty, so that every region has a closed outline.
+    (x, y) = (at % side, at / side)
+    if min(x, y) == 0 or max(x, y) == side - 1 { return none }
+    place = vec2(F64(2 * x + 1 - side), F64(2 * y + 1 - side)) / F64(side)
+    look(planned, camera, place, min_draft)
+  })
+
+  View { camera, side, pixels }
+}
+
+fn look(planned: Mold, camera: Camera, place: Vec2, min_draft: MinDraft) -> Pixel? {
+  claim if result is some(pixel) {
+    mold.is_true_fate(planned.solid, planned.pieces, pixel.spot, pixel.fate)
+  }
+
+  aim = camera.frame.center + (camera.right * place.x - camera.up * place.y) * camera.frame.radius
+  eye = aim + camera.toward * planned.solid.bounds.sides().length()
+  spot = try rays.first_spot(planned.solid, Ray { origin: eye, direction: -camera.toward })
+  fate = mold.fate_of(planned.solid, planned.pieces, spot)
+  is_barely_sloped =
+    fate is :piece(at) and findings.is_barely_sloped(spot, planned.pieces[at], min_draft)
+
+  // The lamp is over the viewer's left shoulder, and its light wraps around to the far side.
+  lamp = (camera.toward * 6.0 + camera.up * 3.0 - camera.right * 2.0) / 7.0
+  Pixel { spot, fate, is_barely_sloped, light: ((1 + spot.normal.dot(lamp)) / 2).powi(3) }
+}
+
+// Whether pixel a is on an edge that stands in front of its neighbor b.
+pub fn View.stands_out(self, a: Int, b: Int) -> Bool {
+  near = @pixels[a] else return false
+  far = @pixels[b] else return true
+  gap = near.spot.point - far.spot.point
+  pixel_size = 2 * @camera.frame.radius / F64(@side)
+
+  // A steep slope also has a gap in depth, but there the gap lies along the surface.
+  gap.dot(@camera.toward) > 4 * pixel_size and gap.dot(far.spot.normal) > 2 * pixel_size
+}
+
+// Whether a dividing line runs between two neighbors. It's true for only one order of the two.
+pub fn View.parts(self, a: Int, b: Int) -> Bool {
+  some(:piece(first)) = @pixels[a]?.fate else return false
+  some(:piece(second)) = @pixels[b]?.fate else return false
+  first < second and not @stands_out(a, b) and not @stands_out(b, a)
+}
