@@ -58,12 +58,10 @@ fn follow(edit exits: Map<Corner, List<Corner>>, start: Corner) -> Line {
 fn smoothed(take line: Line) -> Line {
   last = line.size - 1
   for _ in 0..min(last / 8, 6) {
-    before = copy line
-    for at in 1..last { line[at] = eased(before[at - 1], before[at], before[at + 1]) }
-    if before[0] == before[last] {
-      line[0] = eased(before[last - 1], before[0], before[1])
-      line[last] = line[0]
-    }
+    line = List.filled_by(line.size, at => {
+      if 0 < at < last { return eased(line[at - 1], line[at], line[at + 1]) }
+      if line[0] == line[last] { eased(line[last - 1], line[0], line[1]) } else { line[at] }
+    })
   }
 
   line

@@ -1,5 +1,5 @@
 // These tests run the real main on a simulated machine.
-import server/scenarios { CommandResult, run_command }
+import server/scenarios { CommandResult, read_file, run_command }
 
 fn with_tool(scene: fn()) {
   scenarios.run(
@@ -28,7 +28,7 @@ test "a mold that releases" with scenarios {
 
     """
   with_tool(() => {
-    expect run_command("goblet --detail 20") == CommandResult { stdout }
+    expect run_command("goblet out --detail 20") == CommandResult { stdout }
   })
 }
 
@@ -46,8 +46,8 @@ test "a mold that locks" with scenarios {
 
     """
   with_tool(() => {
-    expect run_command("bubble --detail 20 --draft 5") == CommandResult { exit_code: 1, stdout }
-    expect run_command("goblet --detail 10 --pieces 2").exit_code == 1
+    expect run_command("bubble out --detail 20 --draft 5") == CommandResult { exit_code: 1, stdout }
+    expect run_command("goblet out --detail 10 --pieces 2").exit_code == 1
   })
 }
 
@@ -57,12 +57,22 @@ fn refusal(message: Str) -> CommandResult {
 
 test "bad input is refused" with scenarios {
   with_tool(() => {
-    expect run_command("x") == refusal("\"x\": no such file or folder")
-    expect run_command("typo") == refusal("line 2: expected sphere, tube, turn, cut or blend")
-    expect run_command("air --detail 5")
+    expect run_command("x out") == refusal("\"x\": no such file or folder")
+    expect run_command("typo out") == refusal("line 2: expected sphere, tube, turn, cut or blend")
+    expect run_command("air out --detail 5")
       == refusal("no surface was found: the model is all cut away, or needs more --detail")
     for option in ["--pieces 0", "--pieces 9", "--detail 0", "--detail 501", "--draft 91"] {
-      expect run_command("ball {option}").exit_code == 2
+      expect run_command("ball out {option}").exit_code == 2
     }
+  })
+}
+
+test "the picture is saved, but never over the model" with scenarios {
+  with_tool(() => {
+    expect run_command("ball ball") == refusal("the picture would overwrite the model")
+    expect read_file("ball") == "sphere 0,0,0,20"
+    expect run_command("ball missing/out --detail 5").exit_code == 3
+    expect run_command("ball out --detail 5").exit_code == 0
+    expect read_file("out") is some(picture) and picture.contains("The mold releases in 2 pieces.")
   })
 }

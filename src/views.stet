@@ -23,13 +23,16 @@ pub fn Camera.flatten(self, offset: Vec3) -> Vec2 { vec2(offset.dot(@right), -of
 // The frame spans -1 to 1 each way.
 pub fn Camera.project(self, point: Vec3) -> Vec2 { @flatten(point - @frame.center) / @frame.radius }
 
-// A ball that holds the samples, with room for the surface between them.
-pub fn frame_around(planned: Mold, spacing: F64) -> Ball {
-  points = planned.samples.map(sample => sample.spot.point)
-  center = Bounds.around(points).center()
-  var radius = 0.0
-  for point in points { radius = max(radius, (point - center).length()) }
-  Ball { center, radius: radius + spacing }
+// The camera that just takes in the samples, with a margin for the surface between them.
+pub fn Camera.fitted(planned: Mold, from: Pull, margin: F64) -> Camera {
+  plain = Camera(Ball { center: vec3(0.0, 0.0, 0.0), radius: 1 }, from)
+  seen = Bounds.around(planned.samples.map(sample => {
+    Vec3.of(plain.flatten(sample.spot.point), sample.spot.point.dot(plain.toward))
+  }))
+
+  middle = seen.center()
+  center = plain.right * middle.x - plain.up * middle.y + plain.toward * middle.z
+  Camera(Ball { center, radius: seen.sides().xy().max_abs_component() / 2 + margin }, from)
 }
 
 // `light` goes from 0 to 1.

@@ -9,7 +9,7 @@ expect_run() {
   expected_text=$2
   shift 2
   code=0
-  "$PROGRAM" "$@" > out 2>&1 || code=$?
+  "$PROGRAM" "$@" picture.svg > out 2>&1 || code=$?
   if [ "$code" != "$expected_code" ] || ! head -n 1 out | grep -qF -- "$expected_text"; then
     echo "$*: expected $expected_code and '$expected_text', but got $code: $(cat out)"
     exit 1
@@ -19,4 +19,5 @@ expect_run() {
 expect_run 0 'releases in 3 pieces' "$models/mug.txt"
 expect_run 0 'releases in 4 pieces' "$models/teapot.txt"
 expect_run 1 'The mold locks' "$models/hen.txt"
+python3 -c 'import xml.dom.minidom as xml; xml.parse("picture.svg")'
 expect_run 2 'no such file or folder' missing
