@@ -38,7 +38,7 @@ pub spec fn Reach.frees_all_it_can(self, chosen: [Size]) -> Bool {
 }
 
 // Picks greedily from nothing, and again after each opening, because the pull that frees the most
-// by itself often belongs to no good mold.
+// by itself often belongs to no good mold. An opening wins a tie, so that its pulls come first.
 pub fn Reach.choose(self, openings: [List<Size>], limit: Size) -> List<Size> {
   require every opening in openings {
     every pull in opening { pull < @frees.size }
@@ -52,7 +52,7 @@ pub fn Reach.choose(self, openings: [List<Size>], limit: Size) -> List<Size> {
   for opening in openings {
     if opening.size > limit { continue }
     chosen = @complete(opening, limit)
-    if @cost(chosen) < @cost(best) { best = chosen }
+    if @cost(chosen) <= @cost(best) { best = chosen }
   }
 
   best

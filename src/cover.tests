@@ -21,11 +21,11 @@ test "a first pick that later ones make useless is dropped, and its place is use
   expect reach.choose([], 3) == [1, 2, 3]
 }
 
-test "an opening wins only if it does better than plain greed" {
+test "an opening wins only if it does no worse than plain greed" {
   reach = reach_of([".xxxx.", "xxx...", "...xxx", "x.....", ".....x"])
   expect reach.choose([[3, 4]], 2) == [0, 1]
   expect reach.choose([[1, 3]], 2) == [1, 2]
-  expect reach.choose([[3, 4], [2, 1], [1, 2]], 2) == [2, 1]
+  expect reach.choose([[3, 4], [1, 2], [2, 1]], 2) == [2, 1]
   expect reach.choose([[1, 2]], 1) == [0]
 }
 

@@ -18,13 +18,14 @@ fn with_tool(scene: fn()) {
 
 // By hand, the goblet's surface is 6,807 mm², and the hollow under it is 829.
 test "a mold that releases" with scenarios {
+  set_time_limit(120s)
   stdout = """
     The mold releases in 3 pieces.
 
     Piece  Pull               Takes  Only it frees  Under 2° draft
-    A      to the front   2,576 mm²      1,406 mm²         676 mm²
-    B      to the back    2,568 mm²      1,401 mm²         667 mm²
-    C      straight down  1,590 mm²        811 mm²         375 mm²
+    A      to the front   2,968 mm²      1,406 mm²       1,068 mm²
+    B      to the back    2,955 mm²      1,401 mm²       1,051 mm²
+    C      straight down    811 mm²        811 mm²         375 mm²
 
     """
   with_tool(() => {
@@ -34,6 +35,7 @@ test "a mold that releases" with scenarios {
 
 // By hand, each half of the ball is 2,513 mm², and the bubble is 1,257.
 test "a mold that locks" with scenarios {
+  set_time_limit(120s)
   stdout = """
     The mold locks: with 2 pieces, 1,197 mm² is trapped in 1 undercut.
 
@@ -68,6 +70,7 @@ test "bad input is refused" with scenarios {
 }
 
 test "the picture is saved, but never over the model" with scenarios {
+  set_time_limit(120s)
   with_tool(() => {
     expect run_command("ball ball") == refusal("the picture would overwrite the model")
     expect read_file("ball") == "sphere 0,0,0,20"

@@ -1,7 +1,6 @@
 // Plans the mold: which pieces it has, and which of them takes each sample.
 import parallel
 import ./cover { Reach }
-import ./geometry { Vec3 }
 import ./pulls { Pull, candidates }
 import ./rays { Spot }
 import ./samples { Sample }
@@ -68,25 +67,20 @@ fn cast_rays(solid: Solid, samples: [Sample]) -> Reach {
   }
 }
 
-// Gives the spot to the piece that suits it best, of those whose path is clear.
+// Gives the spot to the first piece that frees it, so that the later ones stay small plugs. Two
+// pieces that pull opposite ways are equal partners, and share what they both free.
 pub fn fate_of(solid: Solid, pieces: [Pull], spot: Spot) -> Fate {
   claim is_true_fate(solid, pieces, spot, result)
 
-  var fate: Fate = :trapped, best = 0.0
-  for at, pull in pieces {
-    fit = suitability(solid, spot, pull.direction())
-    if (fate is :trapped or fit > best) and frees(solid, pull, spot) {
-      fate = :piece(at)
-      best = fit
-    }
-  }
-
-  fate
+  first = pieces.find_where(pull => frees(solid, pull, spot)) else return :trapped
+  partner = pieces.find(pieces[first].opposite()) else return :piece(first)
+  suits_partner = faces(solid, pieces[partner], spot) and frees(solid, pieces[partner], spot)
+  :piece(if suits_partner { partner } else { first })
 }
 
-// The pull that leaves the surface most squarely is best. The small second term only settles ties,
-// so that two side pieces divide a flat top down its middle.
-fn suitability(solid: Solid, spot: Spot, pull: Vec3) -> F64 {
+// The small second term only settles ties, so that two side pieces divide a flat top down its
+// middle.
+fn faces(solid: Solid, pull: Pull, spot: Spot) -> Bool {
   outward = (spot.point - solid.bounds.center()) / solid.bounds.longest_side()
-  spot.normal.dot(pull) + outward.dot(pull) / 1000
+  (spot.normal + outward / 1000.0).dot(pull.direction()) > 0
 }

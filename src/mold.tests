@@ -1,5 +1,6 @@
 import ./description
 import ./fixtures { hollow_ball, spool }
+import ./geometry { Vec3 }
 
 fn planned(model: Solid, max_pieces: Size = 4) -> Mold {
   plan(model, samples.spread(model, 12), max_pieces)
@@ -31,6 +32,14 @@ test "a hollow foot needs a third piece" {
   expect planned(goblet).pull_names() == ["to the front", "to the back", "straight down"]
   expect not planned(goblet).fates.has(:trapped)
   expect planned(goblet, max_pieces: 2).fates.has(:trapped)
+}
+
+test "the third piece takes only the hollow" {
+  mold = planned(description.parse("turn 12,5 12,0 20,0 20,8 8,15 20,30"))
+  for at, sample in mold.samples {
+    is_in_hollow = sample.spot.point.z < 6 and sample.spot.point.xy().length() <= 12
+    expect (mold.fates[at] == :piece(2)) == is_in_hollow
+  }
 }
 
 test "a sealed hollow is trapped, and no piece is wasted on it" {

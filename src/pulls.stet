@@ -12,7 +12,7 @@ pub fn Pull.direction(self) -> Vec3 {
   vec3(around.sin() * upward.cos(), -around.cos() * upward.cos(), upward.sin())
 }
 
-fn Pull.opposite(self) -> Pull { Pull { bearing: (@bearing + 180) % 360, tilt: -@tilt } }
+pub fn Pull.opposite(self) -> Pull { Pull { bearing: (@bearing + 180) % 360, tilt: -@tilt } }
 
 const sides: [Str; 4] = ["front", "right", "back", "left"]
 
