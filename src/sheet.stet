@@ -3,6 +3,8 @@ import markup
 import parallel
 import ./drawing
 import ./findings { Findings }
+import ./legend { Legend }
+import ./marks
 import ./mold { Mold }
 import ./pulls { Bearing, Pull, Tilt }
 import ./report
@@ -22,14 +24,16 @@ const style: Html = embed "style.svg"
 const width = 1260
 const header_height = 90
 const view_size = 420
-const view_radius = 180.0
+const view_radius = 172.0
 
 // Beyond 900 pixels, the lines look no smoother.
 fn view_pixels(detail: Detail) -> Int { min(60 + 6 * detail, 900) }
 
 pub fn render(title: Str, planned: Mold, found: Findings, detail: Detail) -> Text {
   panels = parallel.map(Viewpoint.all, viewpoint => panel(planned, found, detail, viewpoint))
-  height = header_height + 2 * view_size
+  key = Legend(found)
+  key_top = header_height + 2 * view_size + 40
+  height = key_top + key.height
   page: Html = """
     <svg xmlns='http://www.w3.org/2000/svg' viewBox='0 0 {width} {height}'>
     {style}
@@ -40,6 +44,7 @@ pub fn render(title: Str, planned: Mold, found: Findings, detail: Detail) -> Tex
     <text class='title' x='30' y='48'>{title}</text>
     <text class='verdict' x='30' y='78'>{report.verdict(found)}</text>
     {panels}
+    <g transform='translate(0,{key_top})'>{key.drawn}</g>
     </svg>
 
     """
@@ -55,6 +60,9 @@ fn panel(planned: Mold, found: Findings, detail: Detail, viewpoint: Viewpoint) -
   """
     <g transform='translate({x},{y})'>
     {drawing.draw(view, planned.pieces.size, view_radius)}
+    {marks.hidden_samples(planned, camera, view_radius)}
+    {marks.undercut_labels(found.undercuts, camera, view_radius)}
+    <g transform='translate(-160,172)'>{marks.compass(planned.pieces, camera)}</g>
     <text class='caption' y='200'>{viewpoint.caption}</text>
     </g>
 
