@@ -5,14 +5,14 @@ import cli
 import io
 import system
 import ./description
-import ./findings { Findings, MinDraft }
-import ./mold
+import ./findings { MinDraft }
 import ./report
 import ./samples { Detail }
 import ./sheet
 import ./solid { Solid }
+import ./study { Verdict }
 
-type PieceCount = Int where 1 <= it <= 8
+type PieceCount = Int where 1 <= it <= 8  // The picture has this many colors.
 
 // Plans a plaster mold for a pottery model. Exits with 0 if it releases, and 1 if it locks.
 data Options {
@@ -40,28 +40,22 @@ fn read_model(options: Options) -> Solid {
   description.parse(text) catch mistake { fail bad_input(mistake.message()) }
 }
 
-// Returns whether the mold releases.
-fn run(options: Options) -> Bool {
+fn run(options: Options) -> Verdict {
   model = read_model(options)
-  surface = samples.spread(model, options.detail)
-  if surface.is_empty() {
-    fail bad_input("no surface was found: the model is all cut away, or needs more --detail")
-  }
+  studied = study.examine(model, options.pieces, options.draft, options.detail)
+    else fail bad_input("no surface was found: the model is all cut away, or needs more --detail")
 
-  spacing = samples.spacing(model, options.detail)
-  planned = mold.plan(model, surface, options.pieces)
-  found = Findings(planned, spacing, options.draft)
-  picture = sheet.render(options.model.text(), planned, found, options.detail)
+  picture = sheet.render(options.model.text(), studied)
   io.save(options.picture.path(), picture) catch e { fail lost_output("{e}") }
-  io.write_stdout(report.full_text(found)) catch e { fail lost_output("{e}") }
-  found.undercuts.is_empty()
+  io.write_stdout(report.full_text(studied)) catch e { fail lost_output("{e}") }
+  studied.verdict()
 }
 
 fn main() -> u8 {
   options = cli.read<Options>("mold-release") catch e { return cli.report(e) }
-  releases = run(options) catch failure {
+  verdict = run(options) catch failure {
     return io.report(failure.exit_code, "mold-release: {system.unquoted_line(failure.message)}")
   }
 
-  if releases { 0 } else { 1 }
+  if verdict == :releases { 0 } else { 1 }
 }

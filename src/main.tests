@@ -9,6 +9,7 @@ fn with_tool(scene: fn()) {
       ("ball", "sphere 0,0,0,20"),
       ("goblet", "turn 12,5 12,0 20,0 20,8 8,15 20,30"),
       ("bubble", "sphere 0,0,0,20\ncut sphere 0,0,5,10"),
+      ("dimple", "sphere 0,0,0,20\ncut sphere 13,-15,2,1.5"),
       ("typo", "sphere 0,0,0,20\nspeer 0,0,9,20"),
       ("air", "sphere 0,0,0,20\ncut sphere 0,0,0,30"),
     ],
@@ -50,6 +51,13 @@ test "a mold that locks" with scenarios {
   with_tool(() => {
     expect run_command("bubble out --detail 20 --draft 5") == CommandResult { exit_code: 1, stdout }
     expect run_command("goblet out --detail 10 --pieces 2").exit_code == 1
+  })
+}
+
+test "a dimple that the samples miss still locks the mold" with scenarios {
+  with_tool(() => {
+    outcome = run_command("dimple out --detail 3")
+    expect outcome.exit_code == 1 and outcome.stdout.contains("a spot between the samples")
   })
 }
 

@@ -2,19 +2,27 @@
 import unicode
 import ./findings { Findings }
 import ./geometry { Vec3 }
+import ./study { Study }
 
 pub fn piece_name(piece: Int) -> Text { "{Char(u8(65 + piece))}" }
 
-pub fn verdict(found: Findings) -> Text {
+pub fn headline(studied: Study) -> Text {
+  found = studied.findings
   pieces = found.shares.size.with_noun("piece", "pieces")
-  if found.undercuts.is_empty() { return "The mold releases in {pieces}." }
   places = found.undercuts.size.with_noun("undercut", "undercuts")
-  "The mold locks: with {pieces}, {area_text(found.trapped_area())} is trapped in {places}."
+  match studied.verdict() {
+    :releases => "The mold releases in {pieces}."
+    :locks =>
+      "The mold locks: with {pieces}, {area_text(found.trapped_area())} is trapped in {places}."
+    :locks_between_samples =>
+      "The mold locks: with {pieces}, a spot between the samples is trapped. Try more --detail."
+  }
 }
 
-pub fn full_text(found: Findings) -> Text {
+pub fn full_text(studied: Study) -> Text {
+  found = studied.findings
   undercuts = if found.undercuts.is_empty() { "" } else { "\n{undercut_table(found)}" }
-  "{verdict(found)}\n\n{piece_table(found)}{undercuts}"
+  "{headline(studied)}\n\n{piece_table(found)}{undercuts}"
 }
 
 fn piece_table(found: Findings) -> Text {

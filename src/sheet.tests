@@ -1,9 +1,7 @@
 import ./description
 
 fn sheet_for(title: Str, text: Str) -> Text {
-  model = description.parse(text)
-  planned = mold.plan(model, samples.spread(model, 5), 4)
-  render(title, planned, Findings(planned, samples.spacing(model, 5), 2), 5)
+  render(title, study.examine(description.parse(text), 4, 2, 5) else panic("it has a surface"))
 }
 
 // The legend has one of each mark, and each view may add another.

@@ -1,0 +1,62 @@
+// All that's worked out about a model: its mold, the views of it, and the verdict.
+import ./findings { Findings, MinDraft }
+import ./mold { Mold }
+import ./pulls { Bearing, Pull, Tilt }
+import ./samples { Detail }
+import ./solid { Solid }
+import ./views { Camera, View }
+
+pub table Viewpoint | caption: Str              | bearing: Bearing | tilt: Tilt {
+  front_right       | "front right, from above" | 40               | 25
+  back_left         | "back left, from above"   | 220              | 25
+  top               | "top"                     | 0                | 90
+  front_left        | "front left, from below"  | 310              | -25
+  back_right        | "back right, from below"  | 130              | -25
+  bottom            | "bottom"                  | 0                | -90
+}
+
+// There's a view for each Viewpoint, in order.
+pub data Study { mold: Mold, findings: Findings, views: List<View> }
+
+// Returns none if the samples find no surface, which would otherwise count as releasing.
+pub fn examine(model: Solid, max_pieces: Size, min_draft: MinDraft, detail: Detail) -> Study? {
+  surface = samples.spread(model, detail)
+  if surface.is_empty() { return none }
+  planned = mold.plan(model, surface, max_pieces)
+  spacing = samples.spacing(model, detail)
+
+  // Beyond 900 pixels, the lines look no smoother.
+  side = min(60 + 6 * detail, 900)
+  Study {
+    mold: planned,
+    findings: Findings(planned, spacing, min_draft),
+    views: Viewpoint.all.map(viewpoint => {
+      from = Pull { bearing: viewpoint.bearing, tilt: viewpoint.tilt }
+      View(planned, Camera.fitted(planned, from, spacing), side, min_draft)
+    }),
+  }
+}
+
+// The views are finer than the samples, so they may find an undercut that lies between them.
+pub type Verdict = releases | locks | locks_between_samples
+
+pub fn Study.verdict(self) -> Verdict {
+  claim (result == :locks) == any fate in @mold.fates { fate == :trapped }
+
+  // The mold is never said to release if any sample has no way out, or the picture has any red.
+  claim if result == :releases {
+    every sample in @mold.samples {
+      any pull in @mold.pieces { mold.frees(@mold.solid, pull, sample.spot) }
+    }
+  }
+
+  claim if result == :releases {
+    every view in @views {
+      every pixel in view.pixels { pixel?.fate != :trapped }
+    }
+  }
+
+  if @mold.fates.has(:trapped) { return :locks }
+  shows_red = @views.any(view => view.pixels.any(pixel => pixel?.fate == :trapped))
+  if shows_red { :locks_between_samples } else { :releases }
+}
