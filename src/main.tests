@@ -54,10 +54,10 @@ test "a mold that locks" with scenarios {
   })
 }
 
-test "a dimple that the samples miss still locks the mold" with scenarios {
+test "a dimple that the grid misses is planned for" with scenarios {
   with_tool(() => {
     outcome = run_command("dimple out --detail 3")
-    expect outcome.exit_code == 1 and outcome.stdout.contains("a spot between the samples")
+    expect outcome.exit_code == 0 and outcome.stdout.contains("toward the right")
   })
 }
 

@@ -18,12 +18,26 @@ pub table Viewpoint | caption: Str              | bearing: Bearing | tilt: Tilt 
 // There's a view for each Viewpoint, in order.
 pub data Study { mold: Mold, findings: Findings, views: List<View> }
 
+const max_replans = 4
+
 // Returns none if the samples find no surface, which would otherwise count as releasing.
 pub fn examine(model: Solid, max_pieces: Size, min_draft: MinDraft, detail: Detail) -> Study? {
-  surface = samples.spread(model, detail)
+  var surface = samples.spread(model, detail)
   if surface.is_empty() { return none }
-  planned = mold.plan(model, surface, max_pieces)
-  spacing = samples.spacing(model, detail)
+  var studied = Study(mold.plan(model, surface, max_pieces), min_draft, detail)
+
+  // A plan may only seem to work because its undercut fell between samples. Sample that too.
+  for _ in 0..max_replans {
+    if studied.verdict() != :locks_between_samples { break }
+    for view in studied.views { surface.append(view.trapped_samples()) }
+    studied = Study(mold.plan(model, surface, max_pieces), min_draft, detail)
+  }
+
+  studied
+}
+
+fn Study.new(planned: Mold, min_draft: MinDraft, detail: Detail) -> Study {
+  spacing = samples.spacing(planned.solid, detail)
 
   // Beyond 900 pixels, the lines look no smoother.
   side = min(60 + 6 * detail, 900)

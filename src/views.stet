@@ -7,6 +7,7 @@ import ./geometry { Ball, Bounds, Vec2, Vec3 }
 import ./mold { Fate, Mold }
 import ./pulls { Pull }
 import ./rays { Ray, Spot }
+import ./samples { Sample }
 
 // A camera without perspective. `toward` points from the model to the viewer.
 pub data Camera { frame: Ball, right: Vec3, up: Vec3, toward: Vec3 }
@@ -70,15 +71,25 @@ fn look(planned: Mold, camera: Camera, place: Vec2, min_draft: MinDraft) -> Pixe
   Pixel { spot, fate, is_barely_sloped, light: ((1 + spot.normal.dot(lamp)) / 2).powi(3) }
 }
 
+// A sample for each trapped pixel.
+pub fn View.trapped_samples(self) -> List<Sample> {
+  @pixels.filter_map(cell => {
+    pixel = try cell
+    if pixel.fate != :trapped { return none }
+    Sample { spot: pixel.spot, area: @pixel_size().powi(2) }
+  })
+}
+
+fn View.pixel_size(self) -> F64 { 2 * @camera.frame.radius / F64(@side) }
+
 // Whether pixel a is on an edge that stands in front of its neighbor b.
 pub fn View.stands_out(self, a: Int, b: Int) -> Bool {
   near = @pixels[a] else return false
   far = @pixels[b] else return true
   gap = near.spot.point - far.spot.point
-  pixel_size = 2 * @camera.frame.radius / F64(@side)
 
   // A steep slope also has a gap in depth, but there the gap lies along the surface.
-  gap.dot(@camera.toward) > 4 * pixel_size and gap.dot(far.spot.normal) > 2 * pixel_size
+  gap.dot(@camera.toward) > 4 * @pixel_size() and gap.dot(far.spot.normal) > 2 * @pixel_size()
 }
 
 // Whether a dividing line runs between two neighbors. It's true for only one order of the two.
