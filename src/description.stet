@@ -20,6 +20,7 @@ pub table Problem | message: Str {
   too_thin        | "a radius has to be at least 0.01 mm"
   negative_radius | "a profile's radius can't be negative"
   flat_profile    | "a profile needs a radius and a height of at least 0.01 mm"
+  too_fine        | "this shape is too fine to check: it's under a thousandth of the model's size"
   nothing_to_cut  | "there's no clay to cut yet"
   no_shapes       | "the model has no shapes"
 }
@@ -31,17 +32,26 @@ pub fn Mistake.message(self) -> Text {
 }
 
 pub fn parse(text: Str) -> Solid {
-  var steps = List<Step>(), blend = 0.0
+  var steps = List<Step>(), line_numbers = List<Int>(), blend = 0.0
   for index, line in text.trim_prefix("\u{feff}").lines() {
     (content, _) = line.cut('#')
     words = content.words().list()
     read_line(words, edit steps, edit blend) catch problem {
       fail Mistake { line_number: index + 1, problem }
     }
+
+    line_numbers.grow_to(steps.size, index + 1)
   }
 
   if steps.is_empty() { fail Mistake { line_number: none, problem: :no_shapes } }
-  Solid(steps)
+  model = Solid(steps)
+
+  // Rays could step right over such a shape, and report a clear path.
+  if steps.find_where(step => step.shape.thickness < 4 * model.tolerance()) is some(at) {
+    fail Mistake { line_number: line_numbers[at], problem: :too_fine }
+  }
+
+  model
 }
 
 fn read_line(words: [Str], edit steps: List<Step>, edit blend: F64) {

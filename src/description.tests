@@ -48,6 +48,8 @@ test "a mistake is reported with its line" {
     ("turn 5,0 -1,5", :negative_radius),
     ("turn 5,0 9,0", :flat_profile),
     ("turn 0,0 0,9", :flat_profile),
+    ("tube 0,0,0,0.01 1000,0,0,0.01", :too_fine),
+    ("turn 500,0 500,0.5", :too_fine),
     ("blend -1", :bad_blend),
     ("cut blend 1", :bad_cut),
     ("cut sphere 0,0,0,1", :nothing_to_cut),

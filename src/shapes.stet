@@ -42,17 +42,25 @@ fn Section.encloses(self, point: Vec2) -> Bool {
 }
 
 type Form = sphere(Ball) | tube(Chain) | turned(base: Vec3, outline: Chain, section: Section)
-pub type Shape { form: Form, pub readonly bounds: Bounds }
 
-pub fn sphere(ball: Ball) -> Shape { Shape { form: :sphere(ball), bounds: ball.bounds() } }
+// `thickness` is at least the width of the largest ball that fits inside.
+pub type Shape { form: Form, pub readonly bounds: Bounds, pub readonly thickness: F64 }
+
+pub fn sphere(ball: Ball) -> Shape {
+  Shape { form: :sphere(ball), bounds: ball.bounds(), thickness: 2 * ball.radius }
+}
 
 // A solid rod with round ends, which runs straight from each ball to the next.
 pub fn tube(balls: [Ball]) -> Shape {
   require balls.size >= 2
 
-  var bounds = Bounds.empty()
-  for ball in balls { bounds = bounds.joined(ball.bounds()) }
-  Shape { form: :tube(Chain([balls])), bounds }
+  var bounds = Bounds.empty(), thickness = 0.0
+  for ball in balls {
+    bounds = bounds.joined(ball.bounds())
+    thickness = max(thickness, 2 * ball.radius)
+  }
+
+  Shape { form: :tube(Chain([balls])), bounds, thickness }
 }
 
 // A profile of (radius, height) points, spun around the upright line through `base`. Both ends of
@@ -74,7 +82,8 @@ pub fn turned(base: Vec3, profile: [Vec2]) -> Shape {
   }
 
   section = Section(edges, bounds.low.z - base.z, bounds.sides().z)
-  Shape { form: :turned(base, Chain(stretches), section), bounds }
+  thickness = min(bounds.sides().x, bounds.sides().z)
+  Shape { form: :turned(base, Chain(stretches), section), bounds, thickness }
 }
 
 fn dot_at(point: Vec2) -> Ball { Ball { center: vec3(point.x, point.y, 0.0), radius: 0 } }
