@@ -57,15 +57,11 @@ fn label_place(target: Vec2, taken: [Vec2]) -> Vec2 {
 
 // A needle from the origin for each pull, with the nearest drawn last.
 pub fn compass(pieces: [Pull], camera: Camera) -> Html {
-  order = List
-    .filled_by(pieces.size, piece => piece)
-    .sorted_by(piece => pieces[piece].direction().dot(camera.toward))
-  "{order.map(piece => needle(piece, camera.flatten(pieces[piece].direction()) * 30.0))}"
-}
-
-fn needle(piece: Int, tip: Vec2) -> Html {
-  shaft = drawing.path("edge", polyline([vec2(0.0, 0.0), tip]))
-  "{shaft}{piece_badge(tip, piece)}"
+  tips = pieces.map(pull => camera.flatten(pull.direction()) * 30.0)
+  needles = drawing.path("edge", tips.map(tip => polyline([vec2(0.0, 0.0), tip])).join(""))
+  var order = List.filled_by(pieces.size, piece => piece)
+  order.sort_by(piece => pieces[piece].direction().dot(camera.toward))
+  "{needles}{order.map(piece => piece_badge(tips[piece], piece))}"
 }
 
 pub fn piece_badge(place: Vec2, piece: Int) -> Html {
