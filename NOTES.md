@@ -9,5 +9,16 @@
 1. A spot goes to a piece only if its path along that piece's pull is clear.
 2. Every sample has exactly one piece, or is marked as trapped.
 3. Every piece frees something that none of the others can.
-4. Nothing is called trapped if one of my pieces frees it, or if I allowed another piece that would.
+4. No sample is called trapped if one of my pieces frees it, or if I allowed another piece that would.
 5. I'm never told that the mold releases when something was found trapped.
+
+## Other rules
+- The greedy choice is run from nothing and from each pair of opposite pulls. The least trapped area wins, then the fewest pieces, and then the plainest directions. So a mold that locks may have odd, tilted pulls.
+- A piece that later ones make useless is dropped.
+- A spot that several pieces free goes to the first of them, even if a later one would give it more draft. Two opposite pieces share such spots by which way they face, and split a flat face at the model's middle.
+- A wall that's exactly parallel to its pull is clear, and barely sloped. Barely sloped walls don't change the verdict.
+- If every sample is freed but a view shows a trapped spot, that spot becomes a sample and the mold is planned again, up to four times. If one still shows, the mold is said to lock.
+- The report lists every undercut, largest first, and the picture numbers the first six.
+- Each view is scaled to fill its own frame.
+- A model is refused if it has a length over 100,000 mm, a shape with a radius under 0.01 mm, a shape that's thinner than a thousandth of the whole, or no surface that the samples find.
+- The picture replaces a file of the same name, unless that file is the model.
