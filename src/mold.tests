@@ -50,14 +50,16 @@ test "a sealed hollow is trapped, and no piece is wasted on it" {
   }
 }
 
+type FewPieces = Int where 1 <= it <= 3
+
 // This uses the formula for a line and a sphere, and none of the program's rays.
 test "fates agree with exact geometry, for a cluster of balls" (
   others: [fixtures.Place; 3],
-  has_third_piece: Bool,
+  max_pieces: FewPieces,
 ) {
   centers = others.map(place => place.point())
   model = Solid(centers.map(center => fixtures.add(fixtures.ball(center, 5))))
-  mold = plan(model, samples.spread(model, 4), if has_third_piece { 3 } else { 2 })
+  mold = plan(model, samples.spread(model, 4), max_pieces)
   slack = 2 * model.tolerance()
   for at, sample in mold.samples {
     gaps =
