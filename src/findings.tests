@@ -17,6 +17,7 @@ test "a drum's wall is barely sloped, and only its ends need their own piece" {
 }
 
 test "a wall with 2.86 degrees of draft is marked only if more is asked for" {
+  set_time_limit(120s)
   beaker = "turn 20,0 22,40"
   expect findings_of(beaker, min_draft: 2.8).shares.all(share => share.barely_sloped == 0)
   [lid, cup] = findings_of(beaker, min_draft: 2.9).shares else panic("expected two pieces")

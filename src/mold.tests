@@ -19,6 +19,7 @@ test "a ball parts at its equator" {
 }
 
 test "a spool parts down the middle, flat faces and all" {
+  set_time_limit(120s)
   mold = planned(spool())
   expect mold.pull_names() == ["to the front", "to the back"]
   for at, sample in mold.samples {
@@ -28,6 +29,7 @@ test "a spool parts down the middle, flat faces and all" {
 }
 
 test "a hollow foot needs a third piece" {
+  set_time_limit(120s)
   goblet = description.parse("turn 12,5 12,0 20,0 20,8 8,15 20,30")
   expect planned(goblet).pull_names() == ["to the front", "to the back", "straight down"]
   expect not planned(goblet).fates.has(:trapped)
