@@ -8,6 +8,7 @@ import ./mold { Fate, Mold }
 import ./pulls { Pull }
 import ./rays { Ray, Spot }
 import ./samples { Sample }
+import ./solid { Solid }
 
 // A camera without perspective. `toward` points from the model to the viewer.
 pub data Camera { frame: Ball, right: Vec3, up: Vec3, toward: Vec3 }
@@ -36,32 +37,52 @@ pub fn Camera.fitted(planned: Mold, from: Pull, margin: F64) -> Camera {
   Camera(Ball { center, radius: seen.sides().xy().max_abs_component() / 2 + margin }, from)
 }
 
+// The spot that's seen in one pixel of a square picture.
+pub fn Camera.spot_at(self, solid: Solid, side: Int, pixel: Int) -> Spot? {
+  // The outermost pixels stay empty, so that every region has a closed outline.
+  (x, y) = (pixel % side, pixel / side)
+  if min(x, y) == 0 or max(x, y) == side - 1 { return none }
+  place = vec2(F64(2 * x + 1 - side), F64(2 * y + 1 - side)) / F64(side)
+  aim = @frame.center + (@right * place.x - @up * place.y) * @frame.radius
+  eye = aim + @toward * solid.bounds.sides().length()
+  rays.first_spot(solid, Ray { origin: eye, direction: -@toward })
+}
+
 // `light` goes from 0 to 1.
 pub data Pixel { spot: Spot, fate: Fate, is_barely_sloped: Bool, light: F64 }
 
 // The pixels are a square, row by row, and are none where there's no clay.
 pub data View { camera: Camera, side: Int, pixels: List<Pixel?> }
 
+// The pixel has its true fate in this mold, and is hatched by the draft for its own piece's pull.
+pub spec fn Pixel.is_of(self, planned: Mold, min_draft: MinDraft) -> Bool {
+  mold.is_true_fate(planned.solid, planned.pieces, @spot, @fate)
+    and @is_barely_sloped
+      == (@fate is :piece(at) and findings.is_barely_sloped(@spot, planned.pieces[at], min_draft))
+}
+
+// Each pixel shows just the spot that its ray meets, so none that's trapped is left blank.
+pub spec fn View.is_of(self, planned: Mold, min_draft: MinDraft) -> Bool {
+  @pixels.size == @side * @side and every at, cell in @pixels {
+    identical(cell?.spot, @camera.spot_at(planned.solid, @side, at))
+      and if cell is some(pixel) { pixel.is_of(planned, min_draft) }
+  }
+}
+
 pub fn View.new(planned: Mold, camera: Camera, side: Int, min_draft: MinDraft) -> View {
+  claim identical(result.camera, camera) and result.side == side
+  claim result.is_of(planned, min_draft)
+
   pixels = parallel.filled_by(side * side, at => {
-    // The outermost pixels stay empty, so that every region has a closed outline.
-    (x, y) = (at % side, at / side)
-    if min(x, y) == 0 or max(x, y) == side - 1 { return none }
-    place = vec2(F64(2 * x + 1 - side), F64(2 * y + 1 - side)) / F64(side)
-    look(planned, camera, place, min_draft)
+    camera.spot_at(planned.solid, side, at).map(spot => look(planned, camera, spot, min_draft))
   })
 
   View { camera, side, pixels }
 }
 
-fn look(planned: Mold, camera: Camera, place: Vec2, min_draft: MinDraft) -> Pixel? {
-  claim if result is some(pixel) {
-    mold.is_true_fate(planned.solid, planned.pieces, pixel.spot, pixel.fate)
-  }
+fn look(planned: Mold, camera: Camera, spot: Spot, min_draft: MinDraft) -> Pixel {
+  claim identical(result.spot, spot) and result.is_of(planned, min_draft)
 
-  aim = camera.frame.center + (camera.right * place.x - camera.up * place.y) * camera.frame.radius
-  eye = aim + camera.toward * planned.solid.bounds.sides().length()
-  spot = try rays.first_spot(planned.solid, Ray { origin: eye, direction: -camera.toward })
   fate = mold.fate_of(planned.solid, planned.pieces, spot)
   is_barely_sloped =
     fate is :piece(at) and findings.is_barely_sloped(spot, planned.pieces[at], min_draft)
