@@ -25,8 +25,14 @@ pub data Undercut { area: F64, point: Vec3 }
 // There's a share for each piece, in order. The largest undercut is first.
 pub data Findings { area: F64, min_draft: MinDraft, shares: List<Share>, undercuts: List<Undercut> }
 
+// They list just this mold's pulls, in order, and have an undercut just if a sample is trapped.
+pub spec fn Findings.is_of(self, planned: Mold) -> Bool {
+  @shares.map(share => share.pull) == planned.pieces
+    and @undercuts.is_empty() == not planned.fates.has(:trapped)
+}
+
 pub fn Findings.new(planned: Mold, spacing: F64, min_draft: MinDraft) -> Findings {
-  claim result.undercuts.is_empty() == not planned.fates.has(:trapped)
+  claim result.is_of(planned) and identical(result.min_draft, min_draft)
 
   Findings {
     area: math.sum_of(planned.samples, sample => sample.area),
@@ -39,6 +45,8 @@ pub fn Findings.new(planned: Mold, spacing: F64, min_draft: MinDraft) -> Finding
 pub fn Findings.trapped_area(self) -> F64 { math.sum_of(@undercuts, undercut => undercut.area) }
 
 fn shares_of(planned: Mold, min_draft: MinDraft) -> List<Share> {
+  claim result.map(share => share.pull) == planned.pieces
+
   var shares = planned.pieces.map(pull => Share { pull })
   for at, sample in planned.samples {
     :piece(piece) = planned.fates[at] else continue

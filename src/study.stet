@@ -15,9 +15,27 @@ pub table Viewpoint | caption: Str              | bearing: Bearing | tilt: Tilt 
   bottom            | "bottom"                  | 0                | -90
 }
 
-// There's a view for each Viewpoint, in order.
-pub data Study { mold: Mold, findings: Findings, views: List<View> }
+pub fn Viewpoint.pull(self) -> Pull { Pull { bearing: @bearing, tilt: @tilt } }
 
+pub type Study {
+  pub readonly mold: Mold,
+  pub readonly findings: Findings,
+  pub readonly views: List<View>,
+}
+  // With nothing to look at, any mold would seem to release.
+  claim not @mold.samples.is_empty()
+  claim every view in @views { view.side > min_view_side }
+
+  // There's a view from each Viewpoint, in order.
+  claim @views.size == Viewpoint.all.size
+  claim every at, viewpoint in Viewpoint.all {
+    identical(@views[at].camera.toward, viewpoint.pull().direction())
+  }
+
+  claim @findings.is_of(@mold)
+  claim every view in @views { view.is_of(@mold, @findings.min_draft) }
+
+pub const min_view_side = 60
 const max_replans = 4
 
 // Returns none if the samples find no surface, which would otherwise count as releasing.
@@ -37,16 +55,18 @@ pub fn examine(model: Solid, max_pieces: Size, min_draft: MinDraft, detail: Deta
 }
 
 fn Study.new(planned: Mold, min_draft: MinDraft, detail: Detail) -> Study {
+  proved require not planned.samples.is_empty()
+  claim identical(result.mold, planned) and identical(result.findings.min_draft, min_draft)
+
   spacing = samples.spacing(planned.solid, detail)
 
   // Beyond 900 pixels, the lines look no smoother.
-  side = min(60 + 6 * detail, 900)
+  side = min(min_view_side + 6 * detail, 900)
   Study {
     mold: planned,
     findings: Findings(planned, spacing, min_draft),
     views: Viewpoint.all.map(viewpoint => {
-      from = Pull { bearing: viewpoint.bearing, tilt: viewpoint.tilt }
-      View(planned, Camera.fitted(planned, from, spacing), side, min_draft)
+      View(planned, Camera.fitted(planned, viewpoint.pull(), spacing), side, min_draft)
     }),
   }
 }
