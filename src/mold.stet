@@ -41,18 +41,22 @@ pub type Mold {
     any sample in @samples { alone_frees(@solid, @pieces, at, sample.spot) }
   }
 
-pub fn plan(solid: Solid, samples: [Sample], max_pieces: Size) -> Mold {
-  claim identical(result.solid, solid) and identical(result.samples[..], samples)
-  claim result.pieces.size <= max_pieces
+pub spec fn Mold.lets_go_of(self, spot: Spot) -> Bool {
+  any pull in @pieces { frees(@solid, pull, spot) }
+}
 
-  // While there's room for another piece, a sample is trapped only if no candidate at all frees it.
-  claim if result.pieces.size < max_pieces {
-    every at, sample in samples {
-      if result.fates[at] is :trapped {
-        every pull in candidates { not frees(solid, pull, sample.spot) }
-      }
+// While there's room for another piece, a sample is trapped only if no candidate at all frees it.
+pub spec fn Mold.keeps_to(self, max_pieces: Size) -> Bool {
+  @pieces.size <= max_pieces and every at, sample in @samples {
+    if @pieces.size < max_pieces and @fates[at] is :trapped {
+      every pull in candidates { not frees(@solid, pull, sample.spot) }
     }
   }
+}
+
+pub fn plan(solid: Solid, samples: [Sample], max_pieces: Size) -> Mold {
+  claim identical(result.solid, solid) and identical(result.samples[..], samples)
+  claim result.keeps_to(max_pieces)
 
   chosen = cast_rays(solid, samples).choose(pulls.opposite_pairs(), max_pieces)
   pieces = chosen.map(at => candidates[at])

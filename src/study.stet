@@ -38,8 +38,26 @@ pub type Study {
 pub const min_view_side = 60
 const max_replans = 4
 
+// It's the study that was asked for. Planning again may add samples, but never loses one.
+pub spec fn Study.is_of(
+  self,
+  model: Solid,
+  max_pieces: Size,
+  min_draft: MinDraft,
+  detail: Detail,
+) -> Bool {
+  grid = samples.spread(model, detail)
+  identical(@mold.solid, model)
+    and @mold.keeps_to(max_pieces)
+    and identical(@findings.min_draft, min_draft)
+    and identical(@mold.samples.first_items(grid.size), grid[..])
+}
+
 // Returns none if the samples find no surface, which would otherwise count as releasing.
 pub fn examine(model: Solid, max_pieces: Size, min_draft: MinDraft, detail: Detail) -> Study? {
+  claim (result is none) == samples.spread(model, detail).is_empty()
+  claim if result is some(studied) { studied.is_of(model, max_pieces, min_draft, detail) }
+
   var surface = samples.spread(model, detail)
   if surface.is_empty() { return none }
   var studied = Study(mold.plan(model, surface, max_pieces), min_draft, detail)
@@ -74,16 +92,21 @@ fn Study.new(planned: Mold, min_draft: MinDraft, detail: Detail) -> Study {
 // The views are finer than the samples, so they may find an undercut that lies between them.
 pub type Verdict = releases | locks | locks_between_samples
 
+// Each sample, and each spot that any view's rays meet, has a way out with one of the pieces.
+pub spec fn Study.frees_every_spot(self) -> Bool {
+  (every sample in @mold.samples { @mold.lets_go_of(sample.spot) }) and every view in @views {
+    every at in 0..view.side * view.side {
+      if view.camera.spot_at(@mold.solid, view.side, at) is some(spot) { @mold.lets_go_of(spot) }
+    }
+  }
+}
+
 pub fn Study.verdict(self) -> Verdict {
   claim (result == :locks) == any fate in @mold.fates { fate == :trapped }
 
-  // The mold is never said to release if any sample has no way out, or the picture has any red.
-  claim if result == :releases {
-    every sample in @mold.samples {
-      any pull in @mold.pieces { mold.frees(@mold.solid, pull, sample.spot) }
-    }
-  }
+  claim (result == :releases) == @frees_every_spot()
 
+  // The mold is never said to release if the picture has any red.
   claim if result == :releases {
     every view in @views {
       every pixel in view.pixels { pixel?.fate != :trapped }
