@@ -10,7 +10,7 @@ import ./report
 import ./samples { Detail }
 import ./sheet
 import ./solid { Solid }
-import ./study { Verdict }
+import ./study { Study }
 
 type PieceCount = Int where 1 <= it <= 8  // The picture has this many colors.
 
@@ -40,7 +40,23 @@ fn read_model(options: Options) -> Solid {
   description.parse(text) catch mistake { fail bad_input(mistake.message()) }
 }
 
-fn run(options: Options) -> Verdict {
+fn run(options: Options) -> Study {
+  // The study is of the file and the options that were given.
+  claim if succeeds {
+    any io.read_text(path, _) returned text {
+      path == options.model.path()
+        and result.is_of(description.parse(text), options.pieces, options.draft, options.detail)
+    }
+  }
+
+  // The report and the picture are both of that study.
+  claim if succeeds { io.printed() == report.full_text(result).bytes }
+  claim if succeeds {
+    last io.save(path, picture, _) returned _
+      and path == options.picture.path()
+      and picture == sheet.render(options.model.text(), result).bytes
+  }
+
   model = read_model(options)
   studied = study.examine(model, options.pieces, options.draft, options.detail)
     else fail bad_input("no surface was found: the model is all cut away, or needs more --detail")
@@ -48,14 +64,22 @@ fn run(options: Options) -> Verdict {
   picture = sheet.render(options.model.text(), studied)
   io.save(options.picture.path(), picture) catch e { fail lost_output("{e}") }
   io.write_stdout(report.full_text(studied)) catch e { fail lost_output("{e}") }
-  studied.verdict()
+  studied
 }
 
 fn main() -> u8 {
+  claim before run(options) {
+    any cli.read<Options>(_, _, _, _, _) returned given { identical(given, options) }
+  }
+
+  claim run.calls.size <= 1
+  claim (result == 0) == any run(_) returned studied { studied.frees_every_spot() }
+  claim (result == 1) == any run(_) returned studied { not studied.frees_every_spot() }
+
   options = cli.read<Options>("mold-release") catch e { return cli.report(e) }
-  verdict = run(options) catch failure {
+  studied = run(options) catch failure {
     return io.report(failure.exit_code, "mold-release: {system.unquoted_line(failure.message)}")
   }
 
-  if verdict == :releases { 0 } else { 1 }
+  if studied.verdict() == :releases { 0 } else { 1 }
 }

@@ -6,7 +6,14 @@ import ./study { Study }
 
 pub fn piece_name(piece: Int) -> Text { "{Char(u8(65 + piece))}" }
 
+// The words that a report has to begin with.
+pub spec fn true_opening(studied: Study) -> Str {
+  if studied.frees_every_spot() { "The mold releases" } else { "The mold locks" }
+}
+
 pub fn headline(studied: Study) -> Text {
+  claim result.starts_with(true_opening(studied))
+
   found = studied.findings
   pieces = found.shares.size.with_noun("piece", "pieces")
   places = found.undercuts.size.with_noun("undercut", "undercuts")
@@ -20,6 +27,8 @@ pub fn headline(studied: Study) -> Text {
 }
 
 pub fn full_text(studied: Study) -> Text {
+  claim result.starts_with(true_opening(studied))
+
   found = studied.findings
   undercuts = if found.undercuts.is_empty() { "" } else { "\n{undercut_table(found)}" }
   "{headline(studied)}\n\n{piece_table(found)}{undercuts}"
