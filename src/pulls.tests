@@ -1,3 +1,4 @@
+import /test/words
 import ./fixtures { Place, back, right, up }
 
 test "a pull's words match its direction" {
@@ -11,6 +12,19 @@ test "a pull's words match its direction" {
 
   expect Pull { bearing: 300, tilt: -15 }.describe()
     == "to the left, 30° toward the front, 15° down"
+}
+
+test "following the words of any pull, candidate or not, gives its direction" {
+  for bearing in 0..360 {
+    for tilt in -90..=90 {
+      pull = Pull { bearing, tilt }
+      expect (words.direction(pull.describe()) - pull.direction()).length() < 1e-12
+    }
+  }
+}
+
+test "no two candidates have the same words" {
+  expect Set.of(candidates.map(pull => pull.describe())).size == 258
 }
 
 test "the candidates come in opposite pairs" {
