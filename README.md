@@ -9,8 +9,8 @@ Plans a plaster mold for a pottery model. It casts rays from all over the surfac
 The mold releases in 3 pieces.
 
 Piece  Pull                Takes  Only it frees  Under 2° draft
-A      to the front   19,180 mm²      9,364 mm²       3,466 mm²
-B      to the back    19,183 mm²      9,354 mm²       3,464 mm²
+A      to the front   19,184 mm²      9,364 mm²       3,466 mm²
+B      to the back    19,187 mm²      9,351 mm²       3,464 mm²
 C      straight down   2,164 mm²      2,164 mm²           0 mm²
 ```
 

@@ -11,8 +11,8 @@ test "sharp corners and ends stay where they are" {
 
 test "a rounded corner is cut" {
   points = flatten([sharp(0, 0), rounded(8, 0), sharp(8, 8)])
-  expect points.size == 31
-  expect points[15] == sharp(6, 2).point
+  expect points.size == 39
+  expect points[19] == sharp(6, 2).point
 }
 
 test "a profile that only widens still only widens" (moves: List<(u8, u8, Bool)>) {

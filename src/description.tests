@@ -1,5 +1,7 @@
+import random
 import vectors { vec2 }
-import ./fixtures { add, ball, origin }
+import /test/reference { Clay }
+import ./fixtures { Sketch, add, ball, origin }
 
 const every_part = """
   # A comment
@@ -71,4 +73,31 @@ test "a damaged description is read or refused" (position: u16, new_byte: u8?) {
   index = Int(position) % input.size
   if new_byte is some(byte) { input[index] = byte } else { input.truncate(index) }
   _ = parse(input.utf8_lossy()) catch _ { return }
+}
+
+// The most that the program's distance differs from the reference's, at points around the model.
+fn worst_error(text: Str, seed: Int = 0) -> F64 {
+  (model, clay) = (parse(text), Clay(text))
+  around = model.bounds.grown(2)
+  var rng = random.new(seed), worst = 0.0
+  for _ in 0..500 {
+    point = around.low + around.sides().times(vec3(rng.float(), rng.float(), rng.float()))
+    worst = max(worst, (model.distance(point) - clay.distance(point)).abs())
+  }
+
+  worst
+}
+
+// No shape in a sketch is over 28 mm long.
+test "the clay is where the description puts it" (sketch: Sketch, seed: Int) {
+  expect worst_error(sketch.description(), seed) <= 28.0 / 4000
+}
+
+test "a gentle curve isn't straightened" {
+  text = each(
+    "turn 20,0 ~19,50 20,100",
+    "tube 0,0,9,9 ~0,0,50,8 0,0,91,9",
+    "tube 0,0,9,9 ~1,0,50,9 0,0,91,9",
+  )
+  expect worst_error(text) <= 100.0 / 4000
 }

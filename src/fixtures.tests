@@ -52,3 +52,33 @@ pub fn lumpy(lumps: [Lump; 3]) -> Solid {
   for lump in lumps { steps.push(lump.step()) }
   Solid(steps)
 }
+
+// A sketch is a generated description, with bent tubes, and profiles that may double back.
+pub data Bend { place: Place, radius: Radius, is_rounded: Bool }
+pub data Stroke { action: Action, kind: Kind, blend: Blend, start: Bend, bends: [Bend; 3] }
+pub data Sketch { strokes: [Stroke; 3] }
+
+pub fn Sketch.description(self) -> Text {
+  "sphere 0,0,0,7\n" + @strokes.map(stroke => stroke.lines()).join("")
+}
+
+fn Stroke.lines(self) -> Text {
+  shape = match @kind {
+    :sphere => "sphere {@start.ball()}"
+    :tube => "tube {@start.ball()} {@bends.map(bend => bend.mark() + bend.ball()).join(" ")}"
+    :cone => {
+      // It starts below its other points, so that it's never flat.
+      profile = @bends.map(bend => "{bend.mark()}{bend.place.x.abs()},{bend.place.z}").join(" ")
+      "turn at {@start.place.coordinates()} {@start.radius},-9 {profile}"
+    }
+  }
+
+  "blend {@blend}\n{if @action == :cut { "cut " } else { "" }}{shape}\n"
+}
+
+fn Place.coordinates(self) -> Text { "{@x},{@y},{@z}" }
+fn Bend.ball(self) -> Text { "{@place.coordinates()},{@radius}" }
+
+fn Bend.mark(self) -> Text {
+  if @is_rounded { "~" } else { "" }
+}

@@ -28,6 +28,11 @@ test "a spool parts down the middle, flat faces and all" {
   }
 }
 
+test "a pot with a waist of half a millimeter isn't pulled along its axis" {
+  mold = planned(description.parse("turn 20,0 ~19,50 20,100"))
+  expect mold.pull_names() == ["to the front", "to the back"]
+}
+
 test "a hollow foot needs a third piece" {
   set_time_limit(120s)
   goblet = description.parse("turn 12,5 12,0 20,0 20,8 8,15 20,30")

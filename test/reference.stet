@@ -1,0 +1,164 @@
+// A slow, plain model of the clay, for tests to judge the program by. It reads the description
+// itself and keeps its curves exact. It must share no code with src/, or one slip would be in both.
+import vectors { vec2, vec3, vec4 }
+
+type Vec2 = vectors.Vec2<F64>
+pub type Vec3 = vectors.Vec3<F64>
+
+// A tube's x, y, z and radius, or a profile's radius and height and two zeros.
+type Point = vectors.Vec4<F64>
+
+// A parabola that cuts inside `corner`.
+data Arc { from: Point, corner: Point, to: Point }
+
+fn straight(from: Point, to: Point) -> Arc { Arc { from, corner: from.mix(to, 0.5), to } }
+
+fn Arc.at(self, t: F64) -> Point {
+  @from * ((1 - t) * (1 - t)) + @corner * (2 * t * (1 - t)) + @to * (t * t)
+}
+
+fn Arc.ball_distance(self, t: F64, point: Vec3) -> F64 {
+  ball = @at(t.clamp(0, 1))
+  (point - ball.xyz()).length() - ball.w
+}
+
+// Tries evenly spaced balls along the arc, and searches around each that beats its neighbors.
+fn Arc.distance(self, point: Vec3) -> F64 {
+  var nearest = F64.infinity(), before = F64.infinity(), here = @ball_distance(0, point)
+  for at in 0..=16 {
+    after = @ball_distance(F64(at + 1) / 16, point)
+    if before > here and here <= after {
+      nearest = min(nearest, @distance_around(F64(at) / 16, point))
+    }
+
+    (before, here) = (here, after)
+  }
+
+  nearest
+}
+
+fn Arc.distance_around(self, start: F64, point: Vec3) -> F64 {
+  var best = start, nearest = @ball_distance(start, point), reach = 1.0 / 32
+  for _ in 0..14 {
+    for t in [best - reach, best + reach] {
+      distance = @ball_distance(t, point)
+      if distance < nearest { (best, nearest) = (t, distance) }
+    }
+
+    reach /= 2
+  }
+
+  nearest
+}
+
+// How often the arc crosses a line that heads outward from the point. The line has an odd slope, so
+// that it doesn't pass through a corner.
+fn Arc.crossings(self, point: Vec2) -> Int {
+  heading = vec2(1.0.cos(), 1.0.sin())
+  a = heading.cross((@from - @corner * 2.0 + @to).xy())
+  b = heading.cross((@corner - @from).xy())
+  c = heading.cross(@from.xy() - point)
+  if b * b <= a * c { return 0 }
+
+  // This form of the quadratic formula also works for a straight arc, where a is 0.
+  q = -b - (b * b - a * c).sqrt() * if b < 0 { -1.0 } else { 1.0 }
+  [q / a, c / q].count(t => 0 <= t < 1 and @at(t).x > point.x)
+}
+
+// A profile has a `base`. A sphere is a tube that goes nowhere.
+data Part { is_cut: Bool, blend: F64, base: Vec3?, arcs: List<Arc> }
+
+fn Part.distance(self, point: Vec3) -> F64 {
+  base = @base else return @distance_to_arcs(point)
+  flat = vec2((point - base).xy().length(), point.z - base.z)
+  distance = @distance_to_arcs(Vec3.of(flat, 0.0))
+  if @arcs.sum(arc => arc.crossings(flat)) % 2 == 1 { -distance } else { distance }
+}
+
+fn Part.distance_to_arcs(self, point: Vec3) -> F64 {
+  var nearest = F64.infinity()
+  for arc in @arcs { nearest = min(nearest, arc.distance(point)) }
+  nearest
+}
+
+pub type Clay { parts: List<Part> }
+
+// Negative inside the clay.
+pub fn Clay.distance(self, point: Vec3) -> F64 {
+  var distance = @parts[0].distance(point)
+  for part in @parts[1..] {
+    sign = if part.is_cut { -1.0 } else { 1.0 }
+    distance = sign * blended(sign * distance, part.distance(point), part.blend)
+  }
+
+  distance
+}
+
+fn blended(a: F64, b: F64, width: F64) -> F64 {
+  if width == 0 { return min(a, b) }
+  share = (0.5 + (b - a) / (2 * width)).clamp(0, 1)
+  a * share + b * (1 - share) - width * share * (1 - share)
+}
+
+// The description has to be a valid one.
+pub fn Clay.new(description: Str) -> Clay {
+  var parts = List<Part>(), blend = 0.0
+  for line in description.lines() {
+    words = line.cut('#').0.words().list()
+    match words {
+      [] => {}
+      ["blend", width] => blend = read_point(width).x
+      ["cut", ..] => parts.push(read_part(words[1..], true, blend))
+      else => parts.push(read_part(words, false, blend))
+    }
+  }
+
+  Clay { parts }
+}
+
+fn read_part(words: [Str], is_cut: Bool, blend: F64) -> Part {
+  tube = Part { is_cut, blend, base: none, arcs: [] }
+  match words {
+    ["sphere", ball] => Part { ..tube, arcs: read_path([ball, ball]) }
+    ["tube", ..] => Part { ..tube, arcs: read_path(words[1..]) }
+    [_, "at", base, ..] => Part {
+      ..tube,
+      base: read_point(base).xyz(),
+      arcs: read_profile(words[3..]),
+    }
+    else => Part { ..tube, base: vec3(0.0, 0.0, 0.0), arcs: read_profile(words[1..]) }
+  }
+}
+
+// A stretch that runs along the axis is no part of the surface.
+fn read_profile(words: [Str]) -> List<Arc> {
+  ends = [words[0], words[words.size - 1]].map(read_point)
+  arcs = read_path(words) + ends.map(end => straight(end, vec4(0.0, end.y, 0.0, 0.0)))
+  arcs.filter(arc => arc.at(0.5).x > 0)
+}
+
+fn read_path(words: [Str]) -> List<Arc> {
+  points = words.map(read_point)
+  is_rounded = List.filled_by(words.size, at => at < words.size - 1 and words[at].starts_with("~"))
+  var arcs = List<Arc>(), from = points[0]
+  for at in 1..points.size {
+    corner = points[at]
+    if is_rounded[at] {
+      to = if is_rounded[at + 1] { corner.mix(points[at + 1], 0.5) } else { points[at + 1] }
+      arcs.push(Arc { from, corner, to })
+      from = to
+    } else if at == 1 or not is_rounded[at - 1] {
+      arcs.push(straight(from, corner))
+      from = corner
+    }
+  }
+
+  arcs
+}
+
+fn read_point(word: Str) -> Point {
+  var numbers =
+    word.trim_prefix("~").split(',').map(part => part.to_float() else panic("expected a number"))
+  numbers.grow_to(4, 0)
+  vec4(numbers[0], numbers[1], numbers[2], numbers[3])
+}
