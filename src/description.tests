@@ -101,3 +101,8 @@ test "a gentle curve isn't straightened" {
   )
   expect worst_error(text) <= 100.0 / 4000
 }
+
+test "both arms of a hairpin are surfaces" {
+  (text, point) = ("turn 1,-9 7,8 ~6,-8 7,1", vec3(6.517, 0.0, -2.17))
+  expect parse(text).distance(point).abs() < 0.005 and Clay(text).distance(point).abs() < 0.005
+}

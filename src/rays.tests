@@ -1,4 +1,10 @@
-import ./fixtures { Lump, Place, add, back, cut, drum, hollow_ball, lumpy, right, spool, up }
+import random
+import /test/reference { Clay }
+import /test/trial
+import ./description
+import ./fixtures {
+  Lump, Place, Sketch, add, back, cut, drum, hollow_ball, lumpy, right, spool, up,
+}
 
 fn heights_along_axis(solid: Solid) -> List<F64> {
   all_spots(solid, Ray { origin: up * -50.0, direction: up }).map(spot => spot.point.z.round_to(2))
@@ -64,6 +70,26 @@ test "a path is clear just when a walk in tiny steps meets no clay" (
       expect most_in_clay <= model.tolerance() + step
     } else {
       expect closest < step
+    }
+  }
+}
+
+test "spots and paths agree with the reference, from the surface itself" (
+  sketch: Sketch,
+  seed: Int,
+) {
+  (model, clay) = (description.parse(sketch.description()), Clay(sketch.description()))
+  var rng = random.new(seed)
+  aim = trial.random_direction(edit rng)
+  for spot in all_spots(model, Ray { origin: aim * -60.0, direction: aim }) {
+    expect clay.distance(spot.point).abs() < trial.allowance(clay) / 2
+    for _ in 0..20 {
+      pull = trial.random_direction(edit rng)
+      if is_clear(model, spot, pull) {
+        expect not trial.digs_in(clay, spot.point, pull)
+      } else if spot.normal.dot(pull) > 0 {
+        expect not trial.is_wide_open(clay, spot.point, pull)
+      }
     }
   }
 }

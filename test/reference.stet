@@ -17,6 +17,17 @@ fn Arc.at(self, t: F64) -> Point {
   @from * ((1 - t) * (1 - t)) + @corner * (2 * t * (1 - t)) + @to * (t * t)
 }
 
+// Splits the arc at its tip, so that a search can't mistake one arm of a hairpin for the other.
+fn Arc.arms(self) -> List<Arc> {
+  bend = (@from - @corner * 2.0 + @to).xyz()
+  t = (@from - @corner).xyz().dot(bend) / bend.dot(bend)
+  if not (0 < t < 1) { return [self] }
+  [
+    Arc { from: @from, corner: @from.mix(@corner, t), to: @at(t) },
+    Arc { from: @at(t), corner: @corner.mix(@to, t), to: @to },
+  ]
+}
+
 fn Arc.ball_distance(self, t: F64, point: Vec3) -> F64 {
   ball = @at(t.clamp(0, 1))
   (point - ball.xyz()).length() - ball.w
@@ -81,7 +92,23 @@ fn Part.distance_to_arcs(self, point: Vec3) -> F64 {
   nearest
 }
 
-pub type Clay { parts: List<Part> }
+// The corners of boxes that between them hold the part, before any blend.
+fn Part.extremes(self) -> List<Vec3> {
+  points = @arcs.flat_map(arc => List.filled_by(65, at => arc.at(F64(at) / 64)))
+  points.flat_map(point => [-1.0, 1.0].map(side => match @base {
+    some(base) => base + vec3(side * point.x, side * point.x, point.y)
+    none => point.xyz() + vec3(side, side, side) * point.w
+  }))
+}
+
+// A blend may swell the clay past the box from `low` to `high`.
+pub type Clay { parts: List<Part>, low: Vec3, high: Vec3, swelling: F64 }
+
+pub fn Clay.size(self) -> F64 { (@high - @low).max_abs_component() }
+
+// These give a ball that holds all of the clay.
+pub fn Clay.center(self) -> Vec3 { @low.mix(@high, 0.5) }
+pub fn Clay.radius(self) -> F64 { (@high - @low).length() / 2 + @swelling }
 
 // Negative inside the clay.
 pub fn Clay.distance(self, point: Vec3) -> F64 {
@@ -113,7 +140,15 @@ pub fn Clay.new(description: Str) -> Clay {
     }
   }
 
-  Clay { parts }
+  first = parts[0].extremes()[0]
+  var low = first, high = first, swelling = 0.0
+  for part in parts {
+    if part.is_cut { continue }
+    for point in part.extremes() { (low, high) = (low.min(point), high.max(point)) }
+    swelling += part.blend / 4
+  }
+
+  Clay { parts, low, high, swelling }
 }
 
 fn read_part(words: [Str], is_cut: Bool, blend: F64) -> Part {
@@ -145,7 +180,7 @@ fn read_path(words: [Str]) -> List<Arc> {
     corner = points[at]
     if is_rounded[at] {
       to = if is_rounded[at + 1] { corner.mix(points[at + 1], 0.5) } else { points[at + 1] }
-      arcs.push(Arc { from, corner, to })
+      arcs.append(Arc { from, corner, to }.arms())
       from = to
     } else if at == 1 or not is_rounded[at - 1] {
       arcs.push(straight(from, corner))
