@@ -1,5 +1,7 @@
+import /test/reference { Clay }
+import /test/trial
 import ./description
-import ./fixtures { hollow_ball, spool }
+import ./fixtures { Sketch, hollow_ball, spool }
 import ./geometry { Vec3 }
 
 fn planned(model: Solid, max_pieces: Size = 4) -> Mold {
@@ -58,6 +60,22 @@ test "a sealed hollow is trapped, and no piece is wasted on it" {
 }
 
 type FewPieces = Int where 1 <= it <= 3
+
+test "fates agree with the reference, for a sketch" (sketch: Sketch, max_pieces: FewPieces) {
+  (model, clay) = (description.parse(sketch.description()), Clay(sketch.description()))
+  mold = plan(model, samples.spread(model, 3), max_pieces)
+  for at, sample in mold.samples {
+    directions = mold.pieces.map(pull => pull.direction())
+    match mold.fates[at] {
+      :piece(piece) => expect not trial.digs_in(clay, sample.spot.point, directions[piece])
+      :trapped => for direction in directions {
+        if sample.spot.normal.dot(direction) > 0 {
+          expect not trial.is_wide_open(clay, sample.spot.point, direction)
+        }
+      }
+    }
+  }
+}
 
 // This uses the formula for a line and a sphere, and none of the program's rays.
 test "fates agree with exact geometry, for a cluster of balls" (

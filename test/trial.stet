@@ -40,3 +40,38 @@ fn comes_within(clay: Clay, margin: F64, from: Vec3, direction: Vec3) -> Bool {
 
   false
 }
+
+// Where random lines cross the surface, which spreads the spots evenly over it.
+pub fn random_spots(clay: Clay, line_count: Int, edit rng: Rng) -> List<Vec3> {
+  var spots = List<Vec3>()
+  for _ in 0..line_count {
+    from = clay.center() + random_direction(edit rng) * clay.radius()
+    to = clay.center() + random_direction(edit rng) * clay.radius()
+    spots.append(spots_between(clay, from, to))
+  }
+
+  spots
+}
+
+fn spots_between(clay: Clay, from: Vec3, to: Vec3) -> List<Vec3> {
+  direction = (to - from).normalize_or_zero()
+  var spots = List<Vec3>(), point = from, distance = clay.distance(from)
+  while (to - point).dot(direction) > 0 {
+    next = point + direction * (distance.abs() + allowance(clay))
+    next_distance = clay.distance(next)
+    if distance >= 0 and next_distance < 0 { spots.push(surface(clay, point, next)) }
+    if distance < 0 and next_distance >= 0 { spots.push(surface(clay, next, point)) }
+    (point, distance) = (next, next_distance)
+  }
+
+  spots
+}
+
+fn surface(clay: Clay, take outside: Vec3, take inside: Vec3) -> Vec3 {
+  while (outside - inside).length() > allowance(clay) / 64 {
+    middle = outside.mix(inside, 0.5)
+    if clay.distance(middle) < 0 { inside = middle } else { outside = middle }
+  }
+
+  outside
+}
