@@ -47,7 +47,7 @@ pub fn parse(text: Str) -> Solid {
   model = Solid(steps)
 
   // Rays could step right over such a shape, and report a clear path.
-  if steps.find_where(step => step.shape.thickness < 4 * model.tolerance()) is some(at) {
+  if steps.find_where(step => step.shape.is_thinner_than(4 * model.tolerance())) is some(at) {
     fail Mistake { line_number: line_numbers[at], problem: :too_fine }
   }
 

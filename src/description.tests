@@ -52,6 +52,8 @@ test "a mistake is reported with its line" {
     ("turn 0,0 0,9", :flat_profile),
     ("tube 0,0,0,0.01 1000,0,0,0.01", :too_fine),
     ("turn 500,0 500,0.5", :too_fine),
+    ("turn 0,0 50,50 50,50.01 0,0.01", :too_fine),
+    ("turn 30,0 40,50 30,0", :too_fine),
     ("blend -1", :bad_blend),
     ("cut blend 1", :bad_cut),
     ("cut sphere 0,0,0,1", :nothing_to_cut),
@@ -66,6 +68,12 @@ test "a mistake is reported with its line" {
   }
 
   expect parse("blend 3") fails Mistake { problem: :no_shapes, .. }
+}
+
+test "a turned wall is refused just if it's under a thousandth of the model's size" {
+  expect parse("turn 20,0 20,100 19.89,100 19.89,0.11") succeeds
+  expect parse("turn 20,0 20,100 19.91,100 19.91,0.09") fails Mistake { problem: :too_fine, .. }
+  expect parse(each("turn 0.055,0 0.055,100", "turn 50,0 50,0.11")) succeeds
 }
 
 test "a damaged description is read or refused" (position: u16, new_byte: u8?) {

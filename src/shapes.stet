@@ -13,6 +13,10 @@ fn Edge.is_outward_of(self, point: Vec2) -> Bool {
   point.x < @from.mix(@to, (point.y - @from.y) / (@to.y - @from.y)).x
 }
 
+fn Edge.beside_middle(self, offset: F64) -> Vec2 {
+  @from.mix(@to, 0.5) + (@to - @from).normalize_or_zero().perpendicular() * offset
+}
+
 const band_count = 64
 
 // A profile's edges, filed under each band of heights that they pass through.
@@ -44,7 +48,7 @@ fn Section.encloses(self, point: Vec2) -> Bool {
 type Form = sphere(Ball) | tube(Chain) | turned(base: Vec3, outline: Chain, section: Section)
 
 // `thickness` is at least the width of the largest ball that fits inside.
-pub type Shape { form: Form, pub readonly bounds: Bounds, pub readonly thickness: F64 }
+pub type Shape { form: Form, pub readonly bounds: Bounds, thickness: F64 }
 
 pub fn sphere(ball: Ball) -> Shape {
   Shape { form: :sphere(ball), bounds: ball.bounds(), thickness: 2 * ball.radius }
@@ -98,4 +102,16 @@ pub fn Shape.distance(self, point: Vec3) -> F64 {
       if section.encloses(flat.xy()) { -outline.distance(flat) } else { outline.distance(flat) }
     }
   }
+}
+
+pub fn Shape.is_thinner_than(self, width: F64) -> Bool {
+  if @thickness < width { return true }
+  :turned(base, _, section) = @form else return false
+
+  // A wide profile may double back to make only a thin wall, so look for room behind some edge.
+  radius = width / 2
+  not section.bands.any(edges => edges.any(edge => [radius, -radius].any(offset => {
+    center = edge.beside_middle(offset)
+    @distance(base + vec3(center.x, 0.0, center.y)) <= -0.99 * radius
+  })))
 }
