@@ -87,3 +87,12 @@ test "the picture is saved, but never over the model" with scenarios {
     expect read_file("out") is some(picture) and picture.contains("The mold releases in 2 pieces.")
   })
 }
+
+test "the picture replaces another file, but not the model under another name" with scenarios {
+  set_time_limit(120s)
+  with_tool(() => {
+    expect run_command("ball ./ball") == refusal("the picture would overwrite the model")
+    expect run_command("ball goblet --detail 3").exit_code == 0
+    expect read_file("goblet") is some(picture) and picture.starts_with("<svg")
+  })
+}

@@ -25,6 +25,18 @@ test "a ball has two pieces, and nothing marked as trapped" {
   expect page.contains("&lt;salt &amp; pepper&gt;")
 }
 
+test "the report lists all seven bubbles, and each view numbers six" {
+  set_time_limit(120s)
+  centers = ["0,0,0", "16,0,0", "-16,0,0", "0,16,0", "0,-16,0", "0,0,16", "0,0,-16"]
+  model = description.parse("sphere 0,0,0,20\n" + centers.map(at => "cut sphere {at},2\n").join(""))
+  studied = study.examine(model, 2, 2, 20) else panic("it has a surface")
+  rows = report.full_text(studied).lines().last_items(8).map(row => "{row.cut(' ').0}")
+  expect rows == ["Undercut", "1", "2", "3", "4", "5", "6", "7"]
+  for view in picture.read_groups(render("bubbles", studied))[..6] {
+    expect view.badges.map(badge => badge.label).sorted().join("") == "123456AB"
+  }
+}
+
 // The bore makes this bead part at its equator. That leaves a pit at the upper front right, which a
 // third piece can free, and a smaller bubble, which none can.
 const bead = """

@@ -9,3 +9,15 @@ test "a dimple that only the views find still locks the mold" {
   expect studied.verdict() == :locks_between_samples
   expect report.headline(studied).starts_with("The mold locks: with 2 pieces, a spot between")
 }
+
+test "planning again adds a piece for an undercut between the samples, if the limit allows it" {
+  set_time_limit(120s)
+  model = description.parse("{dimpled_ball}\ncut tube 0,0,-20,8 0,0,20,8")
+  grid = samples.spread(model, 6)
+  expect Study(mold.plan(model, grid, 3), 2, 6).verdict() == :locks_between_samples
+  for (max_pieces, verdict) in [(2, Verdict.locks), (3, Verdict.releases)] {
+    studied = examine(model, max_pieces, 2, 6) else panic("it has a surface")
+    expect studied.mold.samples.size > grid.size
+    expect studied.verdict() == verdict and studied.mold.pieces.size == max_pieces
+  }
+}

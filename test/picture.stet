@@ -29,7 +29,7 @@ pub fn read_groups(svg: Str) -> List<Group> {
       "circle" => circle = between(tag, "fill='", "'")
       "text" => match circle.take() {
         some(color) => group.badges.push(Badge { place: origin, color, label: text })
-        none => group.labels.push(Label { place: origin, text })
+        none => group.labels.push(Label { place: origin, text: text.replace("&lt;", "<") })
       }
       else => {}
     }
