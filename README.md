@@ -14,7 +14,7 @@ B      to the back    19,187 mm²      9,351 mm²       3,464 mm²
 C      straight down   2,164 mm²      2,164 mm²           0 mm²
 ```
 
-models/teapot.txt needs four pieces, and models/hen.txt locks. Each takes 5 to 15 seconds on four cores. Large flat faces are slower, and `--detail 30` gives a quick look.
+models/teapot.txt needs four pieces, and models/hen.txt locks. Each takes 5 to 25 seconds on four cores. Large flat faces are slower, and `--detail 30` gives a quick look.
 
 | Option | Default | Meaning |
 |-|-|-|
@@ -48,11 +48,36 @@ A `~` before a point of a tube or a profile rounds that corner. `#` starts a com
 
 ## What's proved, and what's only tested
 
-These are proved of every plan, where "clear" means that the ray caster says so:
+### Proved
+Here "clear" and "frees" mean that the ray caster says so. The proofs don't show that a run finishes, or that it never panics.
+
+Of every mold, including one that was planned again:
 - A sample goes to a piece only if its path along that piece's pull is clear.
 - Every sample has exactly one piece or is trapped, and it's trapped only if no piece has a clear path from it.
 - Every piece frees a sample that no other piece can.
-- A plan has no more pieces than its limit. If it has fewer, none of the 258 pulls frees any trapped sample.
-- The verdict is "releases" only if each sample is freed by some piece, and no pixel of a view is trapped.
 
-The ray caster is only tested, against a walk in tiny steps and against exact geometry for spheres. It may miss an overhang of about 1/4,000 of the model's size, which is 0.025 mm on a 100 mm pot. Reading the model and the options, spreading the samples, the areas (which are estimates), the draft, the report, the exit code and the drawing are also only tested. An undercut is missed if it lies between the samples and no view shows it. The greedy choice needn't be the best possible one.
+Of every run that gives a verdict:
+- The mold is of the model that was parsed from MODEL. It has at least one sample, and keeps all that were first spread at that `--detail`.
+- It has no more pieces than `--pieces`. If it has fewer, none of the candidate pulls frees any trapped sample.
+- It has a view from each of the six viewpoints, over 60 pixels wide. Each spot that a pixel's ray meets goes to a piece of that mold which frees it, or is trapped if none does.
+- The findings, from which the tables and the legend are written, list that mold's pulls in order. They have an undercut exactly when a sample is trapped.
+- If every sample and every spot in those views is freed by some piece, the report begins "The mold releases" and the exit code is 0. Otherwise it begins "The mold locks" and the code is 1.
+- The printed report and the file saved as PICTURE are both made from that mold, those views and those findings.
+
+### Only tested
+test/reference.stet is a slow, plain model of the clay, with exact curves. It shares no code with the program.
+
+| Job | Tested against |
+|-|-|
+| Reading a description into clay | The reference, on generated spheres, tubes, profiles, cuts and blends |
+| The ray caster, and whole plans | The reference, exact geometry for spheres, and for rays a walk in tiny steps |
+| That a mold which "releases" really does | The reference, by following the report's words from thousands of random spots on each of six pots |
+| A pull's words | The direction that they lead to, for every pull |
+| Aiming the views, and drawing them | A bead with a pit and a bubble, whose SVG is read back to see where its colors, hatching, dividing line, red, dots, numbers and compass needles lie |
+| Spreading the samples, the areas (which are estimates), the draft, and grouping undercuts | Shapes that were worked out by hand |
+| The options, the refusals, the legend and the rest of the report | Examples |
+
+### What it can miss
+- An overhang of up to about 1/1,500 of the model's size before any cuts, which is 0.07 mm on a 100 mm pot. Paths start 1/4,000 off the surface, rays may step over clay that's as thin as that, and curves are followed to within 1/4,000 of their own shape's size.
+- An undercut that lies between the samples, if no view shows it.
+- A better choice of pulls than the greedy one.
