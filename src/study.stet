@@ -24,7 +24,7 @@ pub type Study {
 }
   // With nothing to look at, any mold would seem to release.
   claim not @mold.samples.is_empty()
-  claim every view in @views { view.side > min_view_side }
+  claim every view in @views { view.side > 60 }
 
   // There's a view from each Viewpoint, in order.
   claim @views.size == Viewpoint.all.size
@@ -35,7 +35,6 @@ pub type Study {
   claim @findings.is_of(@mold)
   claim every view in @views { view.is_of(@mold, @findings.min_draft) }
 
-pub const min_view_side = 60
 const max_replans = 4
 
 // It's the study that was asked for. Planning again may add samples, but never loses one.
@@ -79,7 +78,7 @@ fn Study.new(planned: Mold, min_draft: MinDraft, detail: Detail) -> Study {
   spacing = samples.spacing(planned.solid, detail)
 
   // Beyond 900 pixels, the lines look no smoother.
-  side = min(min_view_side + 6 * detail, 900)
+  side = min(60 + 6 * detail, 900)
   Study {
     mold: planned,
     findings: Findings(planned, spacing, min_draft),
@@ -103,7 +102,6 @@ pub spec fn Study.frees_every_spot(self) -> Bool {
 
 pub fn Study.verdict(self) -> Verdict {
   claim (result == :locks) == any fate in @mold.fates { fate == :trapped }
-
   claim (result == :releases) == @frees_every_spot()
 
   // The mold is never said to release if the picture has any red.
