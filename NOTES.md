@@ -21,5 +21,5 @@
 - The report lists every undercut, largest first, and the picture numbers the first six.
 - Each view is scaled to fill its own frame.
 - A model is refused if it has a length over 100,000 mm, a shape with a radius under 0.01 mm, a shape that's thinner than a thousandth of the whole, or no surface that the samples find. A turned profile is judged by its wall, and not by its width. A thin fin on a thicker shape, or a sliver that a cut leaves, isn't refused.
-- A rounded corner is a parabola, which reaches to a sharp neighbor or halfway to a rounded one. However gentle it is, it keeps its bulge or its waist.
+- A rounded corner is a parabola, which reaches to a sharp neighbor or halfway to a rounded one.
 - The picture replaces a file of the same name, unless that file is the model.
