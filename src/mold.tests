@@ -108,3 +108,9 @@ fn closest_approach(from: Vec3, direction: Vec3, centers: [Vec3]) -> F64 {
 
   closest
 }
+
+test "a rod inside two stacked halves is no undercut" {
+  mold = planned(description.parse("turn 20,0 30,40\nturn 30,40 20,80\ntube 0,0,10,8 0,0,70,8"))
+  expect mold.pull_names() == ["straight up", "straight down"]
+  expect not mold.fates.has(:trapped)
+}
