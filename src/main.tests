@@ -24,9 +24,9 @@ test "a mold that releases" with scenarios {
     The mold releases in 3 pieces.
 
     Piece  Pull               Takes  Only it frees  Under 2° draft
-    A      to the front   2,968 mm²      1,406 mm²       1,068 mm²
-    B      to the back    2,955 mm²      1,401 mm²       1,051 mm²
-    C      straight down    811 mm²        811 mm²         375 mm²
+    A      to the front   2,983 mm²      1,406 mm²       1,072 mm²
+    B      to the back    2,962 mm²      1,401 mm²       1,067 mm²
+    C      straight down    808 mm²        808 mm²         364 mm²
 
     """
   with_tool(() => {
@@ -38,14 +38,14 @@ test "a mold that releases" with scenarios {
 test "a mold that locks" with scenarios {
   set_time_limit(120s)
   stdout = """
-    The mold locks: with 2 pieces, 1,197 mm² is trapped in 1 undercut.
+    The mold locks: with 2 pieces, 1,236 mm² is trapped in 1 undercut.
 
     Piece  Pull               Takes  Only it frees  Under 5° draft
-    A      straight up    2,446 mm²      2,358 mm²         221 mm²
-    B      straight down  2,430 mm²      2,358 mm²         205 mm²
+    A      straight up    2,484 mm²      2,377 mm²         240 mm²
+    B      straight down  2,507 mm²      2,416 mm²         224 mm²
 
     Undercut       Area  Near x,y,z
-    1         1,197 mm²  2,4,-4
+    1         1,236 mm²  -4,0,-4
 
     """
   with_tool(() => {

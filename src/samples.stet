@@ -30,6 +30,10 @@ const axes: [Vec3; 3] = [vec3(1.0, 0.0, 0.0), vec3(0.0, 1.0, 0.0), vec3(0.0, 0.0
 // all the way around a pot between two of them.
 const grid_twist = 0.5536
 
+// They're also off center, by this share of the gap. Round lengths could otherwise put a line right
+// along a seam between flush shapes, where the distance is 0, and it would take the seam for air.
+const grid_shift = 0.0001
+
 fn grid_lines(bounds: Bounds, gap: F64) -> List<Ray> {
   radius = bounds.sides().length() / 2 + gap
   count = (radius / gap).ceil().to_int() else panic("the model has a size")
@@ -37,7 +41,7 @@ fn grid_lines(bounds: Bounds, gap: F64) -> List<Ray> {
   for at, direction in axes {
     across = axes[(at + 1) % 3] * grid_twist.cos() + axes[(at + 2) % 3] * grid_twist.sin()
     upward = direction.cross(across)
-    start = bounds.center() - direction * radius
+    start = bounds.center() - direction * radius + (across + upward) * (gap * grid_shift)
     for row in -count..=count {
       for column in -count..=count {
         lines.push(Ray {
