@@ -114,3 +114,10 @@ test "a rod inside two stacked halves is no undercut" {
   expect mold.pull_names() == ["straight up", "straight down"]
   expect not mold.fates.has(:trapped)
 }
+
+test "a hollow that's sealed by a thin skin is trapped" {
+  mold = planned(description.parse("turn 30,0 40,100\ncut turn 24,0.005 22,5"))
+  ceiling =
+    mold.samples.find_where(sample => sample.spot.point.z > 4 and sample.spot.normal.z < -0.9)
+  expect ceiling is some(at) and mold.fates[at] == :trapped
+}
