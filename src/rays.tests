@@ -65,9 +65,9 @@ test "a path is clear just when a walk in tiny steps meets no clay" (
       at += step
     }
 
-    // Either walk can miss clay that's thinner than its own step.
+    // Either walk can miss clay that's thinner than its own shortest step.
     if is_clear(model, spot, path.direction) {
-      expect most_in_clay <= model.tolerance() + step
+      expect most_in_clay <= step
     } else {
       expect closest < step
     }
@@ -90,6 +90,23 @@ test "spots and paths agree with the reference, from the surface itself" (
       } else if spot.normal.dot(pull) > 0 {
         expect not trial.is_wide_open(clay, spot.point, pull)
       }
+    }
+  }
+}
+
+type Microns = Int where 1 <= it <= 40
+
+// The ball is 100 mm wide, so its thinnest wall is 1/100,000 of it.
+test "a thin wall is found, and no path leads through it" (wall: Microns, seed: Int) {
+  inside = 50 - F64(wall) / 1000
+  model = description.parse("sphere 0,0,0,50\ncut sphere 0,0,0,{inside}\nsphere 0,0,0,5")
+  var rng = random.new(seed)
+  aim = trial.random_direction(edit rng)
+  spots = all_spots(model, Ray { origin: aim * -60.0, direction: aim })
+  expect spots.map(spot => spot.normal.dot(aim).round()) == [-1.0, 1.0, -1.0, 1.0, -1.0, 1.0]
+  for spot in spots[1..5] {
+    for _ in 0..20 {
+      expect not is_clear(model, spot, trial.random_direction(edit rng))
     }
   }
 }
