@@ -79,6 +79,6 @@ test/reference.stet is a slow, plain model of the clay, with exact curves. It sh
 
 ### What it can miss
 - An overhang of up to about 1/1,500 of the model's size before any cuts, which is 0.07 mm on a 100 mm pot. Curves are followed to within 1/4,000 of their own shape's size, so a curved cut that's far larger than the model is coarser.
-- A fin or a sliver of any width, if it's thinner than 1/4,000 of the model's size.
+- A fin or a sliver of any width, if it's thinner than 1/100,000 of the model's size.
 - An undercut that lies between the samples, if no view shows it.
 - A better choice of pulls than the greedy one.

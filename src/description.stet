@@ -46,7 +46,7 @@ pub fn parse(text: Str) -> Solid {
   if steps.is_empty() { fail Mistake { line_number: none, problem: :no_shapes } }
   model = Solid(steps)
 
-  // Rays could step right over such a shape, and report a clear path.
+  // Paths start just off the clay, so they could slip past the overhangs of such a shape.
   if steps.find_where(step => step.shape.is_thinner_than(4 * model.tolerance())) is some(at) {
     fail Mistake { line_number: line_numbers[at], problem: :too_fine }
   }

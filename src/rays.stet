@@ -31,12 +31,21 @@ data Crossing { air: F64, clay: F64 }
 fn next_crossing(solid: Solid, ray: Ray, from: F64) -> Crossing? {
   exit = ray.exit_from(solid.bounds)
   tolerance = solid.tolerance()
+  thinnest = tolerance / 32  // The most clay that a ray can step over.
   var at = from, distance = solid.distance(ray.at(from))
   starts_in_clay = distance < 0
   while at <= exit {
-    // Overshooting by the tolerance also steps over the false surface between two flush faces.
-    next = at + distance.abs() + tolerance
+    // No surface is nearer than this. Overshooting steps over the false one between flush faces.
+    reach = at + distance.abs()
+    var next = reach + tolerance
     distance = solid.distance(ray.at(next))
+
+    // Ending close to a surface may mean that the stride went right through a thin wall or a crack.
+    if (distance < 0) == starts_in_clay and distance.abs() < tolerance - thinnest {
+      next = reach + thinnest
+      distance = solid.distance(ray.at(next))
+    }
+
     if starts_in_clay and distance >= 0 { return Crossing { air: next, clay: at } }
     if not starts_in_clay and distance < 0 { return Crossing { air: at, clay: next } }
     at = next
@@ -88,5 +97,9 @@ pub fn all_spots(solid: Solid, ray: Ray) -> List<Spot> {
 
 // Whether plaster at this spot can travel along `pull` forever without meeting clay.
 pub fn is_clear(solid: Solid, spot: Spot, pull: Vec3) -> Bool {
-  next_crossing(solid, Ray { origin: spot.launch, direction: pull }, 0) is none
+  path = Ray { origin: spot.launch, direction: pull }
+
+  // About half of all paths head straight into the clay, and a look ahead saves creeping up to it.
+  if solid.distance(path.at(50 * solid.tolerance())) < 0 { return false }
+  next_crossing(solid, path, 0) is none
 }

@@ -45,7 +45,7 @@ pub fn Solid.distance(self, point: Vec3) -> F64 {
   distance
 }
 
-// Rays may miss an overhang that's smaller than this, or clay that's thinner.
+// Rays may miss an overhang that's smaller than this.
 pub fn Solid.tolerance(self) -> F64 { @bounds.longest_side() / 4000 }
 
 fn smooth_min(a: F64, b: F64, blend: F64) -> F64 {
