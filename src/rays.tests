@@ -110,3 +110,12 @@ test "a thin wall is found, and no path leads through it" (wall: Microns, seed: 
     }
   }
 }
+
+// It's 0.15 mm deep, and neither model is over 200 mm wide.
+test "a knob's waist is seen, even after a wide blend or on a lid that's cut from a huge ball" {
+  lines_above = each("blend 900", "sphere 0,0,-490,500\ncut turn 600,-1000 600,0")
+  model = description.parse("{lines_above}\nturn 20,0 ~19.7,50 20,100")
+  ray = Ray { origin: vec3(50.0, 0.0, 50.0), direction: -right }
+  waist = first_spot(model, ray) else panic("the ray is aimed at the waist")
+  expect not is_clear(model, waist, up)
+}
