@@ -1,4 +1,8 @@
-import ./fixtures { Lump, Place, add, ball, hollow_ball, lumpy, origin, right }
+import random
+import /test/reference { Clay }
+import /test/trial
+import ./description
+import ./fixtures { Lump, Place, Sketch, add, ball, hollow_ball, lumpy, origin, right }
 
 test "a blend fills the gap between two shapes" {
   (left_ball, right_ball) = (ball(right * -11.0, 10), ball(right * 11.0, 10))
@@ -34,4 +38,35 @@ test "skipping far shapes changes no distance" (lumps: [Lump; 3], place: Place) 
   }
 
   expect model.distance(place.point()).is_near(plain, 1e-9)
+}
+
+test "the bounds hold all of the reference's clay" (sketch: Sketch, seed: Int) {
+  (model, clay) = (description.parse(sketch.description()), Clay(sketch.description()))
+  var rng = random.new(seed)
+  for spot in trial.random_spots(clay, 50, edit rng) {
+    expect model.bounds.distance(spot) < trial.allowance(clay)
+  }
+}
+
+type Length = Int where 1 <= it <= 1000
+
+fn is_sized_as(text: Str, size: F64) -> Bool {
+  size - 1e-6 <= description.parse(text).bounds.longest_side() <= 1.1 * size
+}
+
+test "a model's size is that of the clay that's left" (radius: Length, extra: Length) {
+  (width, far) = (F64(2 * radius), radius + 10 * extra)
+
+  // A blend with nothing to join, and one that's too narrow to join anything.
+  expect is_sized_as("blend {10 * extra}\nsphere 0,0,0,{radius}", width)
+  expect is_sized_as(
+    "blend {radius}\nsphere {-radius},0,0,{width / 4}\nsphere {radius},0,0,{width / 4}",
+    1.5 * width,
+  )
+
+  // A dome that's sliced off a ball, and a ball that's left over from a large one.
+  huge = 5 * radius
+  dome = "sphere 0,0,{-4 * radius},{huge}\ncut turn {2 * huge},{-2 * huge} {2 * huge},0"
+  expect is_sized_as(dome, 3 * width)
+  expect is_sized_as("sphere 0,0,0,{far}\ncut sphere 0,0,0,{2 * far}\nsphere 0,0,0,{radius}", width)
 }
