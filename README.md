@@ -9,9 +9,9 @@ Plans a plaster mold for a pottery model. It casts rays from all over the surfac
 The mold releases in 3 pieces.
 
 Piece  Pull                Takes  Only it frees  Under 2° draft
-A      to the front   19,184 mm²      9,364 mm²       3,466 mm²
-B      to the back    19,187 mm²      9,351 mm²       3,464 mm²
-C      straight down   2,164 mm²      2,164 mm²           0 mm²
+A      to the front   19,189 mm²      9,379 mm²       3,478 mm²
+B      to the back    19,220 mm²      9,407 mm²       3,467 mm²
+C      straight down   2,155 mm²      2,155 mm²           0 mm²
 ```
 
 models/teapot.txt needs four pieces, and models/hen.txt locks. Each takes 5 to 25 seconds on four cores. Large flat faces are slower, and `--detail 30` gives a quick look.
@@ -78,7 +78,7 @@ test/reference.stet is a slow, plain model of the clay, with exact curves. It sh
 | The options, the refusals, the legend and the rest of the report | Examples |
 
 ### What it can miss
-- An overhang of up to about 1/1,500 of the model's size before any cuts, which is 0.07 mm on a 100 mm pot. Curves are followed to within 1/4,000 of their own shape's size, so a curved cut that's far larger than the model is coarser.
+- An overhang of up to about 1/1,500 of the model's size, which is 0.07 mm on a 100 mm pot. Clay that a cut only just removes may still count toward that size. Curves are followed to within 1/4,000 of their own shape's size, so a `~` on a shape or a cut that's far larger than the model is coarser.
 - A fin or a sliver of any width, if it's thinner than 1/100,000 of the model's size.
 - An undercut that lies between the samples, if no view shows it.
 - A better choice of pulls than the greedy one.

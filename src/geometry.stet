@@ -20,6 +20,20 @@ pub fn Bounds.joined(self, other: Bounds) -> Bounds {
   Bounds { low: @low.min(other.low), high: @high.max(other.high) }
 }
 
+pub fn Bounds.holds(self, other: Bounds) -> Bool { @joined(other) == self }
+
+// Splits the box across its longest side.
+pub fn Bounds.halves(self) -> [Bounds; 2] {
+  (low, middle, high) = (@low, @center(), @high)
+  (lower_end, upper_start) = match @sides().dominant_axis() {
+    0 => (Vec3 { ..high, x: middle.x }, Vec3 { ..low, x: middle.x })
+    1 => (Vec3 { ..high, y: middle.y }, Vec3 { ..low, y: middle.y })
+    else => (Vec3 { ..high, z: middle.z }, Vec3 { ..low, z: middle.z })
+  }
+
+  [Bounds { low, high: lower_end }, Bounds { low: upper_start, high }]
+}
+
 pub fn Bounds.center(self) -> Vec3 { @low.mix(@high, 0.5) }
 pub fn Bounds.sides(self) -> Vec3 { @high - @low }
 pub fn Bounds.longest_side(self) -> F64 { @sides().max_abs_component() }

@@ -27,7 +27,35 @@ pub fn Solid.new(take steps: List<Step>) -> Solid {
     swelling = -smooth_min(-swelling, 0, step.blend)
   }
 
-  Solid { steps, bounds: bounds.grown(swelling) }
+  var solid = Solid { steps, bounds: bounds.grown(swelling) }
+  solid.shrink_bounds()
+  solid
+}
+
+// Cuts and blends can leave the bounds far larger than the clay, which would make the rays, the
+// samples and the tolerance that much coarser.
+fn Solid.shrink_bounds(edit self) {
+  loop {
+    size = @bounds.longest_side()
+    var found = Bounds.empty()
+
+    // The floor keeps a mere point of clay from shrinking them for ever.
+    @enclose_clay(@bounds, max(size / 128, 0.01), edit found)
+    if found == Bounds.empty() { return }
+    @bounds = found
+    if found.longest_side() > 0.9 * size { return }
+  }
+}
+
+// Grows `found` to hold all the clay in the box, by splitting the box into cells of at most that
+// size.
+fn Solid.enclose_clay(self, box: Bounds, cell_size: F64, edit found: Bounds) {
+  if found.holds(box) or @distance(box.center()) > box.sides().length() / 2 { return }
+  if box.longest_side() <= cell_size {
+    found = found.joined(box)
+  } else {
+    for half in box.halves() { @enclose_clay(half, cell_size, edit found) }
+  }
 }
 
 // Negative inside the clay. Rays stride by this, so it must never overstate how far the surface is.
