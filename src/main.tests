@@ -24,8 +24,8 @@ test "a mold that releases" with scenarios {
     The mold releases in 3 pieces.
 
     Piece  Pull               Takes  Only it frees  Under 2° draft
-    A      to the front   3,015 mm²      1,406 mm²       1,091 mm²
-    B      to the back    2,979 mm²      1,411 mm²       1,071 mm²
+    A      to the front   3,008 mm²      1,406 mm²       1,088 mm²
+    B      to the back    2,962 mm²      1,401 mm²       1,067 mm²
     C      straight down    808 mm²        808 mm²         364 mm²
 
     """

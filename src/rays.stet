@@ -40,8 +40,8 @@ fn next_crossing(solid: Solid, ray: Ray, from: F64) -> Crossing? {
     var next = reach + tolerance
     distance = solid.distance(ray.at(next))
 
-    // Ending close to a surface may mean that the stride went right through a thin wall or a crack.
-    if (distance < 0) == starts_in_clay and distance.abs() < tolerance - thinnest {
+    // Ending just clear of the clay may mean that the stride went right through a thin wall.
+    if not starts_in_clay and 0 <= distance < tolerance - thinnest {
       next = reach + thinnest
       distance = solid.distance(ray.at(next))
     }

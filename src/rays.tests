@@ -119,3 +119,10 @@ test "a knob's waist is seen, even after a wide blend or on a lid that's cut fro
   waist = first_spot(model, ray) else panic("the ray is aimed at the waist")
   expect not is_clear(model, waist, up)
 }
+
+// Plaster can't fill it, and paths along it would take minutes.
+test "a hairline crack between stacked shapes is crossed like a seam" {
+  gap = each(0.001, 0.01, 0.02)
+  expect heights_along_axis(Solid([add(drum(90, 0, 10)), add(drum(90, 10 + gap, 30))]))
+    == [0.0, 30.0]
+}
