@@ -114,3 +114,7 @@ test "both arms of a hairpin are surfaces" {
   (text, point) = ("turn 1,-9 7,8 ~6,-8 7,1", vec3(6.517, 0.0, -2.17))
   expect parse(text).distance(point).abs() < 0.005 and Clay(text).distance(point).abs() < 0.005
 }
+
+test "a comment ends at a lone carriage return" {
+  expect parse("sphere 0,0,0,20 # ball\rcut sphere 0,0,0,10\r").distance(origin) == 10
+}
