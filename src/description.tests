@@ -118,3 +118,21 @@ test "both arms of a hairpin are surfaces" {
 test "a comment ends at a lone carriage return" {
   expect parse("sphere 0,0,0,20 # ball\rcut sphere 0,0,0,10\r").distance(origin) == 10
 }
+
+table LineEnd | text: Str {
+  unix        | "\n"
+  windows     | "\r\n"
+  old_mac     | "\r"
+  soft_return | "\u{2028}"
+  paragraph   | "\u{2029}"
+}
+
+fn with_ends(lines: [Str], ends: [LineEnd; 4]) -> Text {
+  List.filled_by(lines.size, at => "{lines[at]} # a note{ends[at % 4].text}").join("")
+}
+
+test "each line that an editor shows is read, and counted" (ends: [LineEnd; 4]) {
+  lines = every_part.lines()
+  expect parse(with_ends(lines, ends)) == parse(every_part)
+  expect parse(with_ends(lines + ["cube"], ends)) fails Mistake { line_number: some(8), .. }
+}
