@@ -33,7 +33,7 @@ pub fn Mistake.message(self) -> Text {
 
 pub fn parse(text: Str) -> Solid {
   var steps = List<Step>(), line_numbers = List<Int>(), blend = 0.0
-  for index, line in text.trim_prefix("\u{feff}").lines() {
+  for index, line in lines_of(text) {
     (content, _) = line.cut('#')
     words = content.words().list()
     read_line(words, edit steps, edit blend) catch problem {
@@ -52,6 +52,13 @@ pub fn parse(text: Str) -> Solid {
   }
 
   model
+}
+
+// Splits at each line ending that an editor may write, or a comment would hide the lines below it.
+fn lines_of(text: Str) -> List<Text> {
+  var plain: Text = text
+  for ending in ["\r\n", "\r", "\u{2028}", "\u{2029}"] { plain = plain.replace(ending, "\n") }
+  plain.lines().map(line => "{line}")
 }
 
 fn read_line(words: [Str], edit steps: List<Step>, edit blend: F64) {
