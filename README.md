@@ -64,6 +64,9 @@ Of every run that gives a verdict:
 - If every sample and every spot in those views is freed by some piece, the report begins "The mold releases" and the exit code is 0. Otherwise it begins "The mold locks" and the code is 1.
 - The printed report and the file saved as PICTURE are both made from that mold, those views and those findings.
 
+Of every run:
+- No file is saved unless the system has said that it isn't MODEL, and nothing but a save changes a file.
+
 ### Only tested
 test/reference.stet is a slow, plain model of the clay, with exact curves. It shares no code with the program.
 

@@ -57,6 +57,10 @@ fn run(options: Options) -> Study {
       and picture == sheet.render(options.model.text(), result).bytes
   }
 
+  // Nothing is ever saved over the model.
+  claim never uses files except [files.read, io.save]
+  claim before io.save(path, _, _) { io.is_same_file(options.model.path(), path) returned false }
+
   model = read_model(options)
   studied = study.examine(model, options.pieces, options.draft, options.detail)
     else fail bad_input("no surface was found: the model is all cut away, or needs more --detail")
