@@ -67,7 +67,9 @@ pub fn plan(solid: Solid, samples: [Sample], max_pieces: Size) -> Mold {
 fn cast_rays(solid: Solid, samples: [Sample]) -> Reach {
   claim result.areas.size == samples.size and result.frees.size == candidates.size
   claim every at, pull in candidates {
-    every index, sample in samples { result.can_free(at, index) == frees(solid, pull, sample.spot) }
+    every index, sample in samples {
+      result.can_free(at, index) == frees(solid, pull, sample.spot)
+    }
   }
 
   Reach {
