@@ -52,3 +52,7 @@ test "it frees at least as much as the textbook greedy" (rows: [[Bool; 9]; 6], l
   is_freed = List.filled_by(9, sample => chosen.any(pull => rows[pull][sample]))
   expect is_freed.count(freed => not freed) <= left.size
 }
+
+test "a pick past the limit counts, if it makes an earlier one useless" {
+  expect reach_of([".xxxx.", "xxx...", "...xxx"]).choose([], 2) == [1, 2]
+}
