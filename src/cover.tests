@@ -1,3 +1,5 @@
+import random
+
 // Each row is a pull, with an x for each sample that it frees.
 fn reach_of(rows: [Str]) -> Reach {
   Reach {
@@ -55,4 +57,25 @@ test "it frees at least as much as the textbook greedy" (rows: [[Bool; 9]; 6], l
 
 test "a pick past the limit counts, if it makes an earlier one useless" {
   expect reach_of([".xxxx.", "xxx...", "...xxx"]).choose([], 2) == [1, 2]
+}
+
+type AnyLimit = Int where 1 <= it <= 8
+
+fn Reach.freed_count(self, chosen: [Size]) -> Int { @areas.size - @trapped(chosen).size }
+
+test "a choice that fits a limit is never missed under it" (
+  seed: Int,
+  limit: Limit,
+  other_limit: AnyLimit,
+) {
+  var rng = random.new(seed)
+  reach = Reach {
+    areas: List.filled(12, 1.0),
+    frees: List.filled_by(10, _ => List.filled_by(12, _ => rng.below(5) < 2)),
+  }
+
+  other = reach.choose([[0, 1]], other_limit)
+  if other.size <= limit {
+    expect reach.freed_count(reach.choose([[0, 1]], limit)) >= reach.freed_count(other)
+  }
 }
