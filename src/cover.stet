@@ -38,7 +38,8 @@ pub spec fn Reach.frees_all_it_can(self, chosen: [Size]) -> Bool {
 }
 
 // Picks greedily from nothing, and again after each opening, because the pull that frees the most
-// by itself often belongs to no good mold. An opening wins a tie, so that its pulls come first.
+// by itself often belongs to no good mold. An opening that's kept whole wins a tie, so that its
+// pulls come first.
 pub fn Reach.choose(self, openings: [List<Size>], limit: Size) -> List<Size> {
   require every opening in openings {
     every pull in opening { pull < @frees.size }
@@ -52,13 +53,19 @@ pub fn Reach.choose(self, openings: [List<Size>], limit: Size) -> List<Size> {
   for opening in openings {
     if opening.size > limit { continue }
     chosen = @complete(opening, limit)
-    if @cost(chosen) <= @cost(best) { best = chosen }
+    (cost, best_cost) = (@cost(chosen), @cost(best))
+    is_whole = chosen.first_items(opening.size) == opening[..]
+    if cost < best_cost or (cost == best_cost and is_whole) { best = chosen }
   }
 
   best
 }
 
-// Adds the pull that frees the most new area, for as long as there's room and one frees anything.
+// Picking goes on to this many pulls whatever the limit, which is the most that a potter can allow.
+const most_picks = 8
+
+// Keeps adding the pull that frees the most new area, and returns the last choice that fitted the
+// limit. It looks past the limit, since a later pull may make room by replacing earlier ones.
 fn Reach.complete(self, opening: [Size], limit: Size) -> List<Size> {
   proved require @has_pulls(opening) and opening.size <= limit
   claim @has_pulls(result) and result.size <= limit
@@ -66,13 +73,17 @@ fn Reach.complete(self, opening: [Size], limit: Size) -> List<Size> {
   claim result.size == limit or @frees_all_it_can(result)
 
   var chosen = @without_spares(opening)
-  while chosen.size < limit {
+  var fitting = copy chosen
+  while chosen.size < max(limit, most_picks) {
+    invariant if chosen.size <= limit { fitting == chosen } else { fitting.size == limit }
+
     next = @best_addition(chosen) else break
     chosen.push(next)
     chosen = @without_spares(chosen)
+    if chosen.size <= limit { fitting = chosen }
   }
 
-  chosen
+  fitting
 }
 
 // Later pulls may free all that an earlier one did, which leaves it nothing to do.

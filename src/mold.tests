@@ -39,6 +39,7 @@ test "a hollow foot needs a third piece" {
   set_time_limit(120s)
   goblet = description.parse("turn 12,5 12,0 20,0 20,8 8,15 20,30")
   expect planned(goblet).pull_names() == ["to the front", "to the back", "straight down"]
+  expect planned(goblet, max_pieces: 8).pieces == planned(goblet).pieces
   expect not planned(goblet).fates.has(:trapped)
   expect planned(goblet, max_pieces: 2).fates.has(:trapped)
 }
