@@ -14,7 +14,7 @@ B      to the back    19,220 mm²      9,407 mm²       3,467 mm²
 C      straight down   2,155 mm²      2,155 mm²           0 mm²
 ```
 
-models/teapot.txt needs four pieces, and models/hen.txt locks. Each takes 5 to 25 seconds on four cores. Large flat faces are slower, and `--detail 30` gives a quick look.
+models/teapot.txt needs four pieces, and models/hen.txt locks. Each takes 5 to 25 seconds on four cores. Large flat faces and narrow gaps are slower, and `--detail 30` gives a quick look.
 
 | Option | Default | Meaning |
 |-|-|-|
@@ -44,7 +44,9 @@ cut sphere 48,0,97,6
 | `cut` before a shape | Removes it from the clay of the lines above |
 | `blend WIDTH` | Smooths the joins of the shapes below, over about that width. It starts at 0 |
 
-A `~` before a point of a tube or a profile rounds that corner. `#` starts a comment.
+A `~` before a point of a tube or a profile rounds that corner. It does nothing at the first or last point, so to round a base, start on the axis, as in `turn 0,0 ~30,0 30,50`. `#` starts a comment.
+
+A blend also clings to faces that were cut away or buried. So if a blend comes near a cut's mouth or a seam, let those shapes overlap by the blend's width. Where they only meet flush, it can leave a ledge or a groove.
 
 ## What's proved, and what's only tested
 
@@ -73,7 +75,9 @@ test/reference.stet is a slow, plain model of the clay, with exact curves. It sh
 | Job | Tested against |
 |-|-|
 | Reading a description into clay | The reference, on generated spheres, tubes, profiles, cuts and blends |
-| The ray caster, and whole plans | The reference, exact geometry for spheres, and for rays a walk in tiny steps |
+| The model's size, which sets how fine the checks are | The reference, and balls and domes of known sizes |
+| The ray caster, and whole plans | The reference, exact geometry for spheres, and for rays a walk in tiny steps and walls down to 0.001 mm |
+| That the picks are greedy, and that a higher limit finds nothing better that fits a lower one | The textbook greedy, and each other, on generated tables of rays |
 | That a mold which "releases" really does | The reference, by following the report's words from thousands of random spots on each of six pots |
 | A pull's words | The direction that they lead to, for every pull |
 | Aiming the views, and drawing them | A bead with a pit and a bubble, whose SVG is read back to see where its colors, hatching, dividing line, red, dots, numbers and compass needles lie |
@@ -83,5 +87,6 @@ test/reference.stet is a slow, plain model of the clay, with exact curves. It sh
 ### What it can miss
 - An overhang of up to about 1/1,500 of the model's size, which is 0.07 mm on a 100 mm pot. Clay that a cut only just removes may still count toward that size. Curves are followed to within 1/4,000 of their own shape's size, so a `~` on a shape or a cut that's far larger than the model is coarser.
 - A fin or a sliver of any width, if it's thinner than 1/100,000 of the model's size.
-- An undercut that lies between the samples, if no view shows it.
+- A crack that's narrower than 1/4,000 of the model's size.
+- An undercut that lies between the samples, if no view shows it. The views are framed on the samples, so a tiny part that has none may be left out of them too.
 - A better choice of pulls than the greedy one.
