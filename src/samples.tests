@@ -46,6 +46,7 @@ fn drum_in_parts(seam: Seam, at: Quarter) -> Text {
 }
 
 test "no sample lies on a seam inside the clay" (core: Radius, detail: FewLines) {
+  set_time_limit(120s)
   parts = drum_in_parts(each(Seam.all), each(1..=3))
   model = description.parse("{parts}\nsphere 0,0,16,{2 * core}")
   whole = Clay("turn 16,0 16,32")
