@@ -1,12 +1,7 @@
 # Notes
 
 ## Open questions
-- **How many pieces are "a few"?** At most 4, unless the potter asks for another limit. So "trapped" means that none of the proposed pieces frees a spot, even if some other pull would.
-- **Is a tiny undercut worth a piece?** Yes, since one overhang can lock the mold. The potter sees how little it frees, and can fill it in instead.
-- **Must pieces clear each other?** The spec only asks for a clear path, so only the model is in a path's way. The order of removal, the pouring hole and whether a piece is all one lump of plaster are left to the potter.
-- **How sure must "releases" be?** It speaks for the samples and the six views. At the default detail, a hidden speck of about 0.1 mm² can be trapped between them. The alternative is to check the finished plan on a much finer grid, which takes longer.
-- **Should a blend follow only the clay that shows?** It also clings to faces that were cut away or buried, so a handle that's blended beside a flush cut grows a ledge over the cut's mouth, and that can lock the mold. The README says to overlap the shapes. The alternative is to blend on the true surface, which needs another way of modeling the clay.
-- **Should a `~` round the first or last point of a profile?** It's ignored there. It could round the corner with the level face, or be refused.
+None.
 
 ## Rules that must always hold
 1. A spot goes to a piece only if its path along that piece's pull is clear.
@@ -16,12 +11,22 @@
 5. I'm never told that the mold releases when something was found trapped.
 
 ## Other rules
+The owner has settled these:
+- A `~` on the first or last point of a profile or a tube, cut or not, is refused as bad input.
+- A blend may swell a join that was already smooth, so it leaves a bead at a seam.
+- No finer check follows the plan. "Releases" speaks for the samples and the six views, and the README's limits under "What it can miss" are accepted.
+- If the mold locks, a view may show red between the samples, which isn't listed or planned for.
+- The default is at most 4 pieces. So "trapped" means that none of the proposed pieces frees a spot, even if some other pull would.
+- A tiny undercut is worth a piece. The potter sees how little it frees, and can fill it in instead.
+- Whether the pieces clear each other, in what order they come off, and whether each is one lump of plaster are left to the potter.
+
+These are the program's own:
 - The greedy choice is run from nothing and from each pair of opposite pulls. The least trapped area wins, then the fewest pieces, and then the plainest directions. So a mold that locks may have odd, tilted pulls.
 - A piece that later ones make useless is dropped. So picking goes on to 8 pieces, and the last choice that fitted the limit is kept.
 - A spot that several pieces free goes to the first of them, even if a later one would give it more draft. Two opposite pieces share such spots by which way they face, and split a flat face at the model's middle.
 - A wall that's exactly parallel to its pull is clear, and barely sloped. Barely sloped walls don't change the verdict.
 - If every sample is freed but a view shows a trapped spot, that spot becomes a sample and the mold is planned again, up to four times. If one still shows, the mold is said to lock.
-- The report lists every undercut that has a sample, largest first, and the picture numbers the first six. If the mold locks, a view may also show red between the samples, which isn't listed or planned for.
+- The report lists every undercut that has a sample, largest first, and the picture numbers the first six.
 - Each view is scaled to fill its own frame.
 - A model is refused if it has a length over 100,000 mm, a shape with a radius under 0.01 mm, a shape that's thinner than a thousandth of the whole, or no surface that the samples find. A turned profile is judged by its wall, and not by its width. A thin fin on a thicker shape, or a sliver that a cut leaves, isn't refused.
 - A description's lines may end in LF, CR LF, CR, or Unicode's line or paragraph separator.

@@ -14,6 +14,8 @@ B      to the back    19,220 mm²      9,407 mm²       3,467 mm²
 C      straight down   2,155 mm²      2,155 mm²           0 mm²
 ```
 
+**"Releases" only means that the model is out of each piece's way.** It doesn't say that the pieces clear each other, in what order they come off, or that each is one lump of plaster. Check those yourself, and plan the pouring hole.
+
 models/teapot.txt needs four pieces, and models/hen.txt locks. Each takes 5 to 25 seconds on four cores. Large flat faces and narrow gaps are slower, and `--detail 30` gives a quick look.
 
 | Option | Default | Meaning |
@@ -47,6 +49,8 @@ cut sphere 48,0,97,6
 A `~` before a point of a tube or a profile rounds that corner. It does nothing at the first or last point, so to round a base, start on the axis, as in `turn 0,0 ~30,0 30,50`. `#` starts a comment.
 
 A blend also clings to faces that were cut away or buried. So if a blend comes near a cut's mouth or a seam, let those shapes overlap by the blend's width. Where they only meet flush, it can leave a ledge or a groove.
+
+A blend adds clay at a seam, even one that was already smooth, and whether the shapes meet flush or overlap. So `turn 20,0 32,48`, `blend 8`, `turn 30,40 40,80` has a bead around it, and needs side pulls. For a smooth wall, join the shapes with `blend 0`, or write them as a single profile.
 
 ## What's proved, and what's only tested
 
