@@ -46,7 +46,7 @@ cut sphere 48,0,97,6
 | `cut` before a shape | Removes it from the clay of the lines above |
 | `blend WIDTH` | Smooths the joins of the shapes below, over about that width. It starts at 0 |
 
-A `~` before a point of a tube or a profile rounds that corner. It does nothing at the first or last point, so to round a base, start on the axis, as in `turn 0,0 ~30,0 30,50`. `#` starts a comment.
+A `~` before a point of a tube or a profile rounds that corner. It's refused on the first or last point, since an end has no corner. To round a base, start on the axis, as in `turn 0,0 ~30,0 30,50`. `#` starts a comment.
 
 A blend also clings to faces that were cut away or buried. So if a blend comes near a cut's mouth or a seam, let those shapes overlap by the blend's width. Where they only meet flush, it can leave a ledge or a groove.
 

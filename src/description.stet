@@ -16,6 +16,7 @@ pub table Problem | message: Str {
   bad_turn        | "a turned profile is written: turn [at X,Y,Z] RADIUS,HEIGHT RADIUS,HEIGHT ..."
   bad_blend       | "a blend is written: blend WIDTH, with a width of 0 or more"
   bad_cut         | "expected sphere, tube or turn after cut"
+  rounded_end     | "an end has no corner to round, so the first and last points can't have a ~"
   too_large       | "a length can't be over 100,000 mm"
   too_thin        | "a radius has to be at least 0.01 mm"
   negative_radius | "a profile's radius can't be negative"
@@ -123,6 +124,7 @@ fn parse_path(words: [Str], parse_point: fn(Str) -> Point? fails Problem) -> Lis
     corners.push(Corner { point, is_rounded: word.starts_with("~") })
   }
 
+  if corners[0].is_rounded or corners[corners.size - 1].is_rounded { fail Problem.rounded_end }
   curves.flatten(corners)
 }
 

@@ -47,6 +47,12 @@ test "a mistake is reported with its line" {
     ("tube 0,0,0,1 0,0,5", :bad_tube),
     ("turn 5,0", :bad_turn),
     ("turn at 0,0 5,0 5,5", :bad_turn),
+    ("turn ~30,0 40,80", :rounded_end),
+    ("turn at 1,2,3 0,0 ~30,0 ~30,50", :rounded_end),
+    ("tube ~0,0,0,1 ~0,0,5,1 5,0,5,1", :rounded_end),
+    ("tube 0,0,0,1 ~0,0,5,1", :rounded_end),
+    ("cut turn 30,0 ~40,80", :rounded_end),
+    ("cut tube ~0,0,0,1 0,0,5,1", :rounded_end),
     ("turn 5,0 -1,5", :negative_radius),
     ("turn 5,0 9,0", :flat_profile),
     ("turn 0,0 0,9", :flat_profile),

@@ -63,12 +63,14 @@ pub fn Sketch.description(self) -> Text {
 }
 
 fn Stroke.lines(self) -> Text {
+  var bends = @bends
+  bends[2].is_rounded = false  // An end has no corner to round.
   shape = match @kind {
     :sphere => "sphere {@start.ball()}"
-    :tube => "tube {@start.ball()} {@bends.map(bend => bend.mark() + bend.ball()).join(" ")}"
+    :tube => "tube {@start.ball()} {bends.map(bend => bend.mark() + bend.ball()).join(" ")}"
     :cone => {
       // It starts below its other points, so that it's never flat.
-      profile = @bends.map(bend => "{bend.mark()}{bend.place.x.abs()},{bend.place.z}").join(" ")
+      profile = bends.map(bend => "{bend.mark()}{bend.place.x.abs()},{bend.place.z}").join(" ")
       "turn at {@start.place.coordinates()} {@start.radius},-9 {profile}"
     }
   }

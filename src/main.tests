@@ -11,6 +11,8 @@ fn with_tool(scene: fn()) {
       ("bubble", "sphere 0,0,0,20\ncut sphere 0,0,5,10"),
       ("dimple", "sphere 0,0,0,20\ncut sphere 13,-15,2,1.5"),
       ("typo", "sphere 0,0,0,20\nspeer 0,0,9,20"),
+      ("tumbler", "# A tumbler\nturn ~30,0 40,80\n"),
+      ("fluted", "turn 0,0 ~30,0 30,50\nblend 4\ncut tube 30,0,20,5 ~30,0,40,5\n"),
       ("air", "sphere 0,0,0,20\ncut sphere 0,0,0,30"),
     ],
     scene,
@@ -74,6 +76,15 @@ test "bad input is refused" with scenarios {
     for option in ["--pieces 0", "--pieces 9", "--detail 0", "--detail 501", "--draft 91"] {
       expect run_command("ball out {option}").exit_code == 2
     }
+  })
+}
+
+test "a ~ on an end is refused, with no report and no picture" with scenarios {
+  reason = "an end has no corner to round, so the first and last points can't have a ~"
+  with_tool(() => {
+    expect run_command("tumbler out --detail 20") == refusal("line 2: {reason}")
+    expect run_command("fluted out --detail 20") == refusal("line 3: {reason}")
+    expect read_file("out") is none
   })
 }
 
