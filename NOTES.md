@@ -9,6 +9,8 @@ None.
 3. Every piece frees something that none of the others can.
 4. No sample is called trapped if one of my pieces frees it, or if I allowed another piece that would.
 5. I'm never told that the mold releases when something was found trapped.
+6. A blend adds no clay across the open mouth of a turned recess just because the cut ended there.
+7. A cut removes no more clay than I described, so a real undercut is never opened up and called released.
 
 ## Other rules
 The owner has settled these:
@@ -27,6 +29,8 @@ These are the program's own:
 - A wall that's exactly parallel to its pull is clear, and barely sloped. Barely sloped walls don't change the verdict.
 - If every sample is freed but a view shows a trapped spot, that spot becomes a sample and the mold is planned again, up to four times. If one still shows, the mold is said to lock.
 - The report lists every undercut that has a sample, largest first, and the picture numbers the first six.
+- Any level face of a turned cut can be a mouth, including a ring's, and one that a later cut uncovers. So is one under a skin that the cut's own blend wears through.
+- A shape over a mouth is looked for along 4,000 lines. If they all miss it, it stays whole, but later shapes get no fillet on its part that's over the mouth.
 - Each view is scaled to fill its own frame.
 - A model is refused if it has a length over 100,000 mm, a shape with a radius under 0.01 mm, a shape that's thinner than a thousandth of the whole, or no surface that the samples find. A turned profile is judged by its wall, and not by its width. A thin fin on a thicker shape, or a sliver that a cut leaves, isn't refused.
 - A description's lines may end in LF, CR LF, CR, or Unicode's line or paragraph separator.

@@ -48,7 +48,13 @@ cut sphere 48,0,97,6
 
 A `~` before a point of a tube or a profile rounds that corner. It's refused on the first or last point, since an end has no corner. To round a base, start on the axis, as in `turn 0,0 ~30,0 30,50`. `#` starts a comment.
 
-A blend also clings to faces that were cut away or buried. So if a blend comes near a cut's mouth or a seam, let those shapes overlap by the blend's width. Where they only meet flush, it can leave a ledge or a groove.
+A turned cut may end at the rim. Where its level end opens onto the air, flush with the clay or beyond it, later blends treat that mouth as open. The cut still removes only what you described, so a handle that arches over it stays whole, and a hollow that stops short of the surface stays sealed.
+
+A blend can still cling to other faces that were cut away or buried, and leave a ledge or a swelling that locks the mold:
+- Where a cut sphere or tube, or a turned cut's sloped or rounded side, runs just outside the clay. Let that cut run past by twice the blend's width.
+- Where the very shape that a recess is sunk in also covers part of its mouth, or overhangs it within twice the blend's width. Describe the overhang as a shape of its own.
+- Where a face is buried within the blend's width of the surface, as at a seam.
+- Where the blend comes *before* the cut. It may swell the face, and a cut that ends at the old face leaves that swelling behind. Put the cut first, or let it run past.
 
 A blend adds clay at a seam, even one that was already smooth, and whether the shapes meet flush or overlap. So `turn 20,0 32,48`, `blend 8`, `turn 30,40 40,80` has a bead around it, and needs side pulls. For a smooth wall, join the shapes with `blend 0`, or write them as a single profile.
 
@@ -74,11 +80,12 @@ Of every run:
 - No file is saved unless the system has said that it isn't MODEL, and nothing but a save changes a file.
 
 ### Only tested
-test/reference.stet is a slow, plain model of the clay, with exact curves. It shares no code with the program.
+test/reference.stet is a slow, plain model of the clay, with exact curves. It shares no code with the program. It can't tell which mouths are open, so where a shape is blended on above, below or in a turned cut, it only gives the least and the most clay that there may be.
 
 | Job | Tested against |
 |-|-|
 | Reading a description into clay | The reference, on generated spheres, tubes, profiles, cuts and blends |
+| That a blend adds no clay across an open mouth, and that the cut removes nothing more | The reference, given cuts that run well past the mouth, on generated recesses. Also a lid that was worked out by hand, and six whole reports |
 | The model's size, which sets how fine the checks are | The reference, and balls and domes of known sizes |
 | The ray caster, and whole plans | The reference, exact geometry for spheres, and for rays a walk in tiny steps and walls down to 0.001 mm |
 | That the picks are greedy, and that a higher limit finds nothing better that fits a lower one | The textbook greedy, and each other, on generated tables of rays |

@@ -89,14 +89,15 @@ test "a damaged description is read or refused" (position: u16, new_byte: u8?) {
   _ = parse(input.utf8_lossy()) catch _ { return }
 }
 
-// The most that the program's distance differs from the reference's, at points around the model.
+// The most that the program's distance is outside the reference's range, around the model.
 fn worst_error(text: Str, seed: Int = 0) -> F64 {
-  (model, clay) = (parse(text), Clay(text))
+  (model, clay, lean) = (parse(text), Clay(text), Clay(text).lean())
   around = model.bounds.grown(2)
   var rng = random.new(seed), worst = 0.0
   for _ in 0..500 {
     point = around.low + around.sides().times(vec3(rng.float(), rng.float(), rng.float()))
-    worst = max(worst, (model.distance(point) - clay.distance(point)).abs())
+    distance = model.distance(point)
+    worst = max(worst, max(clay.distance(point) - distance, distance - lean.distance(point)))
   }
 
   worst

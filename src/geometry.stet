@@ -4,6 +4,9 @@ import vectors { vec3 }
 pub type Vec2 = vectors.Vec2<F64>
 pub type Vec3 = vectors.Vec3<F64>
 
+// Lengths that are meant to be equal differ by less than this.
+pub const rounding = 1e-9
+
 pub data Bounds { low: Vec3, high: Vec3 }
 
 pub fn Bounds.at(point: Vec3) -> Bounds { Bounds { low: point, high: point } }

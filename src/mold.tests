@@ -64,11 +64,12 @@ type FewPieces = Int where 1 <= it <= 3
 
 test "fates agree with the reference, for a sketch" (sketch: Sketch, max_pieces: FewPieces) {
   (model, clay) = (description.parse(sketch.description()), Clay(sketch.description()))
+  lean = clay.lean()
   mold = plan(model, samples.spread(model, 3), max_pieces)
   for at, sample in mold.samples {
     directions = mold.pieces.map(pull => pull.direction())
     match mold.fates[at] {
-      :piece(piece) => expect not trial.digs_in(clay, sample.spot.point, directions[piece])
+      :piece(piece) => expect not trial.digs_in(lean, sample.spot.point, directions[piece])
       :trapped => for direction in directions {
         if sample.spot.normal.dot(direction) > 0 {
           expect not trial.is_wide_open(clay, sample.spot.point, direction)

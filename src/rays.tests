@@ -79,14 +79,16 @@ test "spots and paths agree with the reference, from the surface itself" (
   seed: Int,
 ) {
   (model, clay) = (description.parse(sketch.description()), Clay(sketch.description()))
+  lean = clay.lean()
   var rng = random.new(seed)
   aim = trial.random_direction(edit rng)
   for spot in all_spots(model, Ray { origin: aim * -60.0, direction: aim }) {
-    expect clay.distance(spot.point).abs() < trial.allowance(clay) / 2
+    expect clay.distance(spot.point) < trial.allowance(clay) / 2
+    expect lean.distance(spot.point) > -trial.allowance(clay) / 2
     for _ in 0..20 {
       pull = trial.random_direction(edit rng)
       if is_clear(model, spot, pull) {
-        expect not trial.digs_in(clay, spot.point, pull)
+        expect not trial.digs_in(lean, spot.point, pull)
       } else if spot.normal.dot(pull) > 0 {
         expect not trial.is_wide_open(clay, spot.point, pull)
       }

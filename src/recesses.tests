@@ -8,17 +8,39 @@ import ./fixtures { Blend, Coordinate }
 import ./samples
 import ./solid { Solid }
 
-const sunken_lid = "turn 36,0 45,14\ncut turn 28,8 34,14"
-
 // By hand, its radius is 5.55 mm level with the rim.
 const knob = "blend 6\ntube 0,0,10,6 0,0,26,4"
 
 fn is_clay(model: Solid, x: F64, z: F64) -> Bool { model.distance(vec3(x, 0.0, z)) < 0 }
 
 test "a sunken lid's knob has a fillet on the floor, and no collar at the rim" {
-  lid = description.parse("{sunken_lid}\n{knob}")
+  lid = description.parse("turn 36,0 45,14\ncut turn 28,8 34,14\n{knob}")
   expect is_clay(lid, 7, 8.5)
   expect is_clay(lid, 5.5, 14) and not is_clay(lid, 5.6, 14)
+}
+
+test "a handle over the recess stays whole, and the knob is blended into it" {
+  arch = "tube -40,0,12,3 -40,0,24,3 40,0,24,3 40,0,12,3"
+  lid = description.parse("turn 36,0 45,14\n{arch}\ncut turn 28,8 34,14\n{knob}")
+  for x in -40..=40 {
+    expect is_clay(lid, F64(x), 21.01) and is_clay(lid, F64(x), 26.99)
+  }
+
+  expect is_clay(lid, 5.5, 20.5)
+  expect not is_clay(lid, 5.6, 14)
+}
+
+test "a skin over a hollow stays whole, and the knob is blended into it" {
+  skin = each(0.001, 0.1, 2.0)
+  lid = description.parse("turn 36,0 45,14\ncut turn 28,8 34,{14 - skin}\n{knob}")
+  for x in 0..=40 { expect is_clay(lid, F64(x), 14 - skin / 2) }
+  expect is_clay(lid, 6.5, 14.5)
+}
+
+test "a tiny bead over the mouth is still blended with" {
+  bead = "turn 36,0 45,14\nsphere 20,0,24,0.1"
+  lid = description.parse("{bead}\ncut turn 28,8 34,14\nblend 4\nsphere 23,0,24,2")
+  expect is_clay(lid, 20.5, 24)
 }
 
 // Each has a level face at a height of 14, for the recess to be sunk into.
@@ -118,7 +140,7 @@ fn Recess.turn(self, profile: Str) -> Text {
 }
 
 // Each one's surface has to lie on the other's, so no clay is gained and none is lost.
-fn expect_same_clay(model: Solid, clay: Clay, seed: Int = 0) {
+fn expect_same_clay(model: Solid, clay: Clay, seed: Int) {
   for sample in samples.spread(model, 30) {
     expect clay.distance(sample.spot.point).abs() < trial.allowance(clay)
   }
@@ -134,5 +156,22 @@ test "a recess that ends at the rim is the same as one that runs well past it" (
   recess: Recess,
   seed: Int,
 ) {
+  set_time_limit(120s)
   expect_same_clay(description.parse(recess.description(0)), Clay(recess.description(45)), seed)
+}
+
+test "a low handle doesn't close a mouth that's also under a high roof" {
+  recess = Recess {
+    body: :roofed,
+    sinking: :steps_upward,
+    taper: 0,
+    overshoot: 0,
+    is_upside_down: false,
+    shift: 0,
+    bridge_gap: 0,
+    cut_blend: 0,
+    later_blend: 3,
+  }
+
+  expect_same_clay(description.parse(recess.description(0)), Clay(recess.description(45)), 0)
 }

@@ -2,15 +2,25 @@
 // surface, negative inside.
 import vectors { vec2, vec3 }
 import ./chains { Chain }
-import ./geometry { Ball, Bounds, Vec2, Vec3 }
+import ./geometry { Ball, Bounds, Vec2, Vec3, rounding }
 
 // A straight part of a profile, in which x is the radius and y is the height.
 type Edge { from: Vec2, to: Vec2 }
 
+fn edges_through(points: [Vec2]) -> List<Edge> {
+  List.filled_by(points.size - 1, at => Edge { from: points[at], to: points[at + 1] })
+}
+
+fn Edge.is_level(self) -> Bool { @from.y == @to.y }
+
+fn Edge.radius_at(self, height: F64) -> F64 {
+  @from.mix(@to, (height - @from.y) / (@to.y - @from.y)).x
+}
+
 // Whether a level line from the point, heading away from the axis, crosses this edge.
 fn Edge.is_outward_of(self, point: Vec2) -> Bool {
   if (@from.y > point.y) == (@to.y > point.y) { return false }
-  point.x < @from.mix(@to, (point.y - @from.y) / (@to.y - @from.y)).x
+  point.x < @radius_at(point.y)
 }
 
 fn Edge.beside_middle(self, offset: F64) -> Vec2 {
@@ -19,11 +29,12 @@ fn Edge.beside_middle(self, offset: F64) -> Vec2 {
 
 const band_count = 64
 
-// A profile's edges, filed under each band of heights that they pass through.
-type Section { bottom: F64, bands_per_mm: F64, bands: List<List<Edge>> }
+// A profile's edges, which are also filed under each band of heights that they pass through.
+type Section { edges: List<Edge>, bottom: F64, bands_per_mm: F64, bands: List<List<Edge>> }
 
 fn Section.new(edges: [Edge], bottom: F64, height: F64) -> Section {
   var section = Section {
+    edges,
     bottom,
     bands_per_mm: F64(band_count) / height,
     bands: List.filled(band_count, List<Edge>()),
@@ -43,6 +54,28 @@ fn Section.band_at(self, height: F64) -> Int {
 
 fn Section.encloses(self, point: Vec2) -> Bool {
   @bands[@band_at(point.y)].count(edge => edge.is_outward_of(point)) % 2 == 1
+}
+
+// The radii at which walls reach that height, from the axis outward.
+fn Section.walls_at(self, height: F64) -> List<F64> {
+  walls = @edges.filter(edge => {
+    not edge.is_level() and min(edge.from.y, edge.to.y) <= height <= max(edge.from.y, edge.to.y)
+  })
+
+  walls.map(wall => wall.radius_at(height)).sorted()
+}
+
+fn Section.outline(self) -> Chain {
+  var stretches = List<List<Ball>>(), end: Vec2? = none
+  for edge in @edges {
+    // Where the profile runs along the axis, it makes no surface.
+    if edge.from.x == 0 and edge.to.x == 0 { continue }
+    if end != edge.from { stretches.push([dot_at(edge.from)]) }
+    stretches[stretches.size - 1].push(dot_at(edge.to))
+    end = edge.to
+  }
+
+  Chain(stretches)
 }
 
 type Form = sphere(Ball) | tube(Chain) | turned(base: Vec3, outline: Chain, section: Section)
@@ -72,22 +105,26 @@ pub fn tube(balls: [Ball]) -> Shape {
 pub fn turned(base: Vec3, profile: [Vec2]) -> Shape {
   require profile.size >= 2
 
-  var from = vec2(0.0, profile[0].y)
-  var bounds = Bounds.empty(), edges = List<Edge>(), stretches: List<List<Ball>> = [[dot_at(from)]]
-  for to in profile + [vec2(0.0, profile[profile.size - 1].y)] {
-    rim = Bounds { low: base + vec3(-to.x, -to.x, to.y), high: base + vec3(to.x, to.x, to.y) }
-    bounds = bounds.joined(rim)
-    edges.push(Edge { from, to })
+  points = [vec2(0.0, profile[0].y)] + profile + [vec2(0.0, profile[profile.size - 1].y)]
+  spun(base, edges_through(points))
+}
 
-    // Where the profile runs along the axis, it makes no surface.
-    if from.x == 0 and to.x == 0 { stretches.push([]) }
-    stretches[stretches.size - 1].push(dot_at(to))
-    from = to
+fn spun(base: Vec3, edges: [Edge]) -> Shape {
+  var bounds = Bounds.empty()
+  for edge in edges {
+    for end in [edge.from, edge.to] {
+      rim = Bounds {
+        low: base + vec3(-end.x, -end.x, end.y),
+        high: base + vec3(end.x, end.x, end.y),
+      }
+
+      bounds = bounds.joined(rim)
+    }
   }
 
   section = Section(edges, bounds.low.z - base.z, bounds.sides().z)
   thickness = min(bounds.sides().x, bounds.sides().z)
-  Shape { form: :turned(base, Chain(stretches), section), bounds, thickness }
+  Shape { form: :turned(base, section.outline(), section), bounds, thickness }
 }
 
 fn dot_at(point: Vec2) -> Ball { Ball { center: vec3(point.x, point.y, 0.0), radius: 0 } }
@@ -114,4 +151,46 @@ pub fn Shape.is_thinner_than(self, width: F64) -> Bool {
     center = edge.beside_middle(offset)
     @distance(base + vec3(center.x, 0.0, center.y)) <= -0.99 * radius
   })))
+}
+
+// A level disc or ring on a turned shape. `outward` is 1 if it faces up, and -1 if it faces down.
+pub data Face { base: Vec3, height: F64, inner_radius: F64, outer_radius: F64, outward: F64 }
+
+// Level edges may overlap and cancel out, as the two ends of a ring do, or be crossed by a wall. So
+// this looks between the walls, for places with the shape on just one side.
+pub fn Shape.level_faces(self) -> List<Face> {
+  :turned(base, _, section) = @form else return []
+  var faces = List<Face>()
+  var heights = section.edges.filter(edge => edge.is_level()).map(edge => edge.to.y).sorted()
+  heights.dedup()
+  for height in heights {
+    radii = [0.0] + section.walls_at(height)
+    for at in 1..radii.size {
+      (inner_radius, outer_radius) = (radii[at - 1], radii[at])
+      middle = (inner_radius + outer_radius) / 2
+      is_above = section.encloses(vec2(middle, height + rounding))
+      is_below = section.encloses(vec2(middle, height - rounding))
+      if is_above == is_below or outer_radius - inner_radius < rounding { continue }
+      outward = if is_below { 1.0 } else { -1.0 }
+      faces.push(Face { base, height, inner_radius, outer_radius, outward })
+    }
+  }
+
+  faces
+}
+
+// No clay and no blend reaches this far.
+const far = 1e6
+
+// The shape, with those of its level faces drawn straight out into the distance.
+pub fn Shape.drawn_out(self, faces: [Face]) -> Shape {
+  :turned(base, _, section) = @form else return self
+  var edges = section.edges.filter(edge => not edge.is_level())
+  for face in @level_faces() {
+    (inner, outer) = (vec2(face.inner_radius, face.height), vec2(face.outer_radius, face.height))
+    shift = vec2(0.0, if faces.has(face) { far * face.outward } else { 0.0 })
+    edges.append(edges_through([inner, inner + shift, outer + shift, outer]))
+  }
+
+  spun(base, edges)
 }

@@ -41,3 +41,15 @@ test "a profile may double back to make a foot ring" {
   expect footed.distance(vec3(8.0, 0.0, 1.0)) == -1
   expect footed.distance(vec3(8.0, 0.0, 3.0)) == -2
 }
+
+// Each face's height, its two radii and the way that it faces.
+fn faces_of(profile: [(F64, F64)]) -> List<(F64, F64, F64, F64)> {
+  shape = turned(vec3(0.0, 0.0, 0.0), profile.map(((radius, height)) => vec2(radius, height)))
+  shape.level_faces().map(face => (face.height, face.inner_radius, face.outer_radius, face.outward))
+}
+
+test "a ring's level faces leave out where its ends cancel, and part where a wall crosses them" {
+  expect faces_of([(10, 4), (12, 0), (18, 0), (20, 4)]) == [(0, 12, 18, -1), (4, 10, 20, 1)]
+  expect faces_of([(10, 6), (10, 0), (20, 0), (20, 4)])
+    == [(0, 10, 20, -1), (4, 0, 10, -1), (4, 10, 20, 1), (6, 0, 10, 1)]
+}

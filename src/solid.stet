@@ -1,4 +1,6 @@
 // The clay model: shapes that are added or cut away in order, with blended joins.
+part mouths
+
 import ./geometry { Bounds, Vec3 }
 import ./shapes { Shape }
 
@@ -13,11 +15,32 @@ fn Step.is_out_of_reach(self, point: Vec3, distance: F64) -> Bool {
   to_box > 0 and to_box > @blend + if @action == :add { distance } else { -distance }
 }
 
-pub type Solid { steps: List<Step>, pub readonly bounds: Bounds }
+// A point's distance from the clay after this step, given its distance before.
+fn Step.apply(self, point: Vec3, distance: F64) -> F64 {
+  if @is_out_of_reach(point, distance) { distance } else { @join(distance, @shape.distance(point)) }
+}
+
+fn Step.join(self, distance: F64, to_shape: F64) -> F64 {
+  match @action {
+    :add => smooth_min(distance, to_shape, @blend)
+    :cut => -smooth_min(-distance, to_shape, @blend)
+  }
+}
+
+// `openings` has an entry for each step.
+pub type Solid { steps: List<Step>, openings: List<Opening?>, pub readonly bounds: Bounds }
 
 pub fn Solid.new(take steps: List<Step>) -> Solid {
   require steps.any(step => step.action == :add)
 
+  var solid = Solid.rough(steps)
+  solid.openings = List.filled_by(steps.size, at => find_opening(steps, at))
+  solid.shrink_bounds()
+  solid
+}
+
+// It has loose bounds and no openings.
+fn Solid.rough(take steps: List<Step>) -> Solid {
   var bounds = Bounds.empty(), swelling = 0.0
   for step in steps {
     if step.action == :cut { continue }
@@ -27,9 +50,7 @@ pub fn Solid.new(take steps: List<Step>) -> Solid {
     swelling = -smooth_min(-swelling, 0, step.blend)
   }
 
-  var solid = Solid { steps, bounds: bounds.grown(swelling) }
-  solid.shrink_bounds()
-  solid
+  Solid { openings: List.filled(steps.size, none), steps, bounds: bounds.grown(swelling) }
 }
 
 // Cuts and blends can leave the bounds far larger than the clay, which would make the rays, the
@@ -61,12 +82,35 @@ fn Solid.enclose_clay(self, box: Bounds, cell_size: F64, edit found: Bounds) {
 // Negative inside the clay. Rays stride by this, so it must never overstate how far the surface is.
 pub fn Solid.distance(self, point: Vec3) -> F64 {
   var distance = F64.infinity()
-  for step in @steps {
+  for at, step in @steps {
     if step.is_out_of_reach(point, distance) { continue }
     to_shape = step.shape.distance(point)
-    distance = match step.action {
-      :add => smooth_min(distance, to_shape, step.blend)
-      :cut => -smooth_min(-distance, to_shape, step.blend)
+
+    // Openings are slow, and only matter where a later shape is being blended on.
+    is_blending = (distance - to_shape).abs() < step.blend and step.action == :add
+    if is_blending and @openings[..at].any(opening => opening is not none) {
+      return @distance_with_openings(point)
+    }
+
+    distance = step.join(distance, to_shape)
+  }
+
+  distance
+}
+
+// `distance` falls to 0 across a flush cut's mouth, though there's no clay there. So shapes blend
+// with `opened` instead. The clay itself only gets the cuts that were described, so an opening
+// can't remove any, even if it has overlooked something that's overhead.
+fn Solid.distance_with_openings(self, point: Vec3) -> F64 {
+  var distance = F64.infinity(), opened = F64.infinity()
+  for at, step in @steps {
+    before = replace(edit opened, step.apply(point, opened))
+    match step.action {
+      :add => distance = min(distance, opened)
+      :cut => {
+        distance = if distance == before { opened } else { step.apply(point, distance) }
+        if @openings[at] is some(opening) { opened = opening.apply(point, before, opened) }
+      }
     }
   }
 

@@ -29,19 +29,26 @@ test "the bounds allow for blends that swell the clay" {
   expect model.distance(right * 13.125) == 0
 }
 
+fn Step.apply_anywhere(self, point: Vec3, distance: F64) -> F64 {
+  sign = if @action == :add { 1.0 } else { -1.0 }
+  sign * smooth_min(sign * distance, @shape.distance(point), @blend)
+}
+
 test "skipping far shapes changes no distance" (lumps: [Lump; 3], place: Place) {
   model = lumpy(lumps)
-  var plain = F64.infinity()
-  for step in model.steps {
-    sign = if step.action == :add { 1.0 } else { -1.0 }
-    plain = sign * smooth_min(sign * plain, step.shape.distance(place.point()), step.blend)
+  point = place.point()
+  var plain = F64.infinity(), opened = F64.infinity()
+  for at, step in model.steps {
+    before = replace(edit opened, step.apply_anywhere(point, opened))
+    if model.openings[at] is some(opening) { opened = opening.apply(point, before, opened) }
+    plain = if step.action == :add { min(plain, opened) } else { step.apply_anywhere(point, plain) }
   }
 
-  expect model.distance(place.point()).is_near(plain, 1e-9)
+  expect model.distance(point).is_near(plain, 1e-9)
 }
 
 test "the bounds hold all of the reference's clay" (sketch: Sketch, seed: Int) {
-  (model, clay) = (description.parse(sketch.description()), Clay(sketch.description()))
+  (model, clay) = (description.parse(sketch.description()), Clay(sketch.description()).lean())
   var rng = random.new(seed)
   for spot in trial.random_spots(clay, 50, edit rng) {
     expect model.bounds.distance(spot) < trial.allowance(clay)

@@ -92,6 +92,16 @@ fn Part.distance_to_arcs(self, point: Vec3) -> F64 {
   nearest
 }
 
+// The distance to the endless upright cylinder that holds a profile.
+fn Part.distance_to_column(self, point: Vec3) -> F64? {
+  var radius = 0.0
+  for arc in @arcs {
+    radius = max(radius, max(arc.corner.x, max(arc.from.x, arc.to.x)))
+  }
+
+  (point - try @base).xy().length() - radius
+}
+
 // The corners of boxes that between them hold the part, before any blend.
 fn Part.extremes(self) -> List<Vec3> {
   points = @arcs.flat_map(arc => List.filled_by(65, at => arc.at(F64(at) / 64)))
@@ -102,7 +112,7 @@ fn Part.extremes(self) -> List<Vec3> {
 }
 
 // A blend may swell the clay past the box from `low` to `high`.
-pub type Clay { parts: List<Part>, low: Vec3, high: Vec3, swelling: F64 }
+pub type Clay { parts: List<Part>, low: Vec3, high: Vec3, swelling: F64, is_lean: Bool = false }
 
 pub fn Clay.size(self) -> F64 { (@high - @low).max_abs_component() }
 
@@ -110,12 +120,25 @@ pub fn Clay.size(self) -> F64 { (@high - @low).max_abs_component() }
 pub fn Clay.center(self) -> Vec3 { @low.mix(@high, 0.5) }
 pub fn Clay.radius(self) -> F64 { (@high - @low).length() / 2 + @swelling }
 
+// The reference can't tell which of a cut's ends are open, and its blends cling to them all. So it
+// has the most clay that a description can mean. This gives the least, in which blends cling to
+// nothing that's above or below an earlier turned cut. The two only differ where a shape is blended
+// on in or beside that column.
+pub fn Clay.lean(self) -> Clay { Clay { ..self, is_lean: true } }
+
 // Negative inside the clay.
 pub fn Clay.distance(self, point: Vec3) -> F64 {
-  var distance = @parts[0].distance(point)
+  var distance = @parts[0].distance(point), to_cling_to = distance
   for part in @parts[1..] {
-    sign = if part.is_cut { -1.0 } else { 1.0 }
-    distance = sign * blended(sign * distance, part.distance(point), part.blend)
+    to_part = part.distance(point)
+    if part.is_cut {
+      to_hidden = if @is_lean { part.distance_to_column(point) else to_part } else { to_part }
+      to_cling_to = -blended(-to_cling_to, to_hidden, part.blend)
+      distance = -blended(-distance, to_part, part.blend)
+    } else {
+      to_cling_to = blended(to_cling_to, to_part, part.blend)
+      distance = min(distance, to_cling_to)
+    }
   }
 
   distance

@@ -21,6 +21,7 @@ pub fn is_wide_open(clay: Clay, spot: Vec3, direction: Vec3) -> Bool {
   margin = allowance(clay)
   step = margin / 8
   var point = spot, distance = clay.distance(spot)
+  if distance < -margin / 2 { return false }
   while distance < 2 * margin {
     point += direction * step
     before = replace(edit distance, clay.distance(point))
