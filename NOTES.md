@@ -1,7 +1,7 @@
 # Notes
 
 ## Open questions
-None.
+- **Should a blend ignore the face that joins a ring to the axis?** Both ends of a ring's profile are joined to the axis, which makes a face of no thickness. A blended cut widens it, so `blend 3`, `cut turn 12,14 14,8 28,8 34,14` also nicks a knob that stands inside the ring. That's arguably more than she described (rule 7). It's kept because the owner asked that other reports stay as they are, and the README says to cut rings with `blend 0`.
 
 ## Rules that must always hold
 1. A spot goes to a piece only if its path along that piece's pull is clear.
