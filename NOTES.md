@@ -1,19 +1,26 @@
 # Notes
 
 ## Open questions
-- **Should a blend ignore the face that joins a ring to the axis?** Both ends of a ring's profile are joined to the axis, which makes a face of no thickness. A blended cut widens it, so `blend 3`, `cut turn 12,14 14,8 28,8 34,14` also nicks a knob that stands inside the ring. That's arguably more than she described (rule 7). It's kept because the owner asked that other reports stay as they are, and the README says to cut rings with `blend 0`.
+None.
 
 ## Rules that must always hold
 1. A spot goes to a piece only if its path along that piece's pull is clear.
-2. Every sample has exactly one piece, or is marked as trapped.
+2. Every sample is exactly one of these: open, taken by one piece, or trapped.
 3. Every piece frees something that none of the others can.
 4. No sample is called trapped if one of my pieces frees it, or if I allowed another piece that would.
 5. I'm never told that the mold releases when something was found trapped.
 6. A blend adds no clay across the open mouth of a turned recess just because the cut ended there.
 7. A cut removes no more clay than I described, so a real undercut is never opened up and called released.
+8. An opening never hides an undercut: a spot is open only if it lies in an opening that I described, and its path out that way is clear.
+9. No piece is proposed, and no mold is said to lock, for the sake of open surface.
 
 ## Other rules
 The owner has settled these:
+- A blend ignores the face of no thickness that joins a ring to the axis, whether the ring is cut or added.
+- A spot lies in a pouring opening if it's within the radius of its axis, is within 2 mm of its height, and faces within 45° of its way. It counts for the first such opening. It's open if its path straight that way is clear, and otherwise it's covered, and is molded like any other.
+- A level mouth that's named by its own rim point is open right to the rim. No leftover sliver takes a further piece or locks the mold, at any `--detail`.
+- An opening is refused if it faces the other way from an earlier one, or has no open sample of its own.
+- Nothing checks whether slip fills or drains every part.
 - A `~` on the first or last point of a profile or a tube, cut or not, is refused as bad input.
 - A blend may swell a join that was already smooth, so it leaves a bead at a seam.
 - No finer check follows the plan. "Releases" speaks for the samples and the six views, and the README's limits under "What it can miss" are accepted.
