@@ -56,7 +56,7 @@ A blend can still cling to other faces that were cut away or buried, and leave a
 - Where a face is buried within the blend's width of the surface, as at a seam.
 - Where the blend comes *before* the cut. It may swell the face, and a cut that ends at the old face leaves that swelling behind. Put the cut first, or let it run past.
 
-A ring's ends are joined to the axis too, by a face of no thickness, and a blend works on that face like any other. So cut a ring with `blend 0`, or it may also nick whatever stands inside it.
+A profile whose ends are at the same height is a ring, as in `turn 14,14 16,8 28,8 34,14`. Blends ignore the face of no thickness that joins it to the axis, whether the ring is cut or added.
 
 A blend adds clay at a seam, even one that was already smooth, and whether the shapes meet flush or overlap. So `turn 20,0 32,48`, `blend 8`, `turn 30,40 40,80` has a bead around it, and needs side pulls. For a smooth wall, join the shapes with `blend 0`, or write them as a single profile.
 

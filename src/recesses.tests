@@ -102,9 +102,7 @@ fn Recess.description(self, extra: F64) -> Text {
   // A handle that's there before the cut, and passes low over its mouth.
   if @bridge_gap is some(gap) and extra == 0 { lines.push(@bridge(gap)) }
 
-  // A ring's ends are joined to the axis by a face of no thickness, which a blended cut would
-  // widen.
-  if @sinking != :ring_from_rim { lines.push("blend {@cut_blend}") }
+  lines.push("blend {@cut_blend}")
   for profile in @cuts(extra) { lines.push("cut {@turn(profile)}") }
 
   // A longer cut would sever the handle, so it has to come afterward.
@@ -174,4 +172,44 @@ test "a low handle doesn't close a mouth that's also under a high roof" {
   }
 
   expect_same_clay(description.parse(recess.description(0)), Clay(recess.description(45)), 0)
+}
+
+// Each is one ring, written in a different way.
+table Ring        | profile: Str {
+  from_rim        | "14,14 16,8 28,8 34,14"
+  backward        | "34,14 28,8 16,8 14,14"
+  from_floor      | "16,8 28,8 34,14 14,14 16,8"
+  from_outer_rim  | "34,14 14,14 16,8 28,8 34,14"
+  from_outer_wall | "31,11 34,14 14,14 16,8 28,8 31,11"
+  from_axis       | "0,14 14,14 16,8 28,8 34,14 0,14"
+  along_axis      | "0,0 0,14 14,14 16,8 28,8 34,14"
+}
+
+test "a blended ring leaves the knob inside it alone, whether it's cut or added" {
+  (action, ring) = (each("cut turn", "turn"), each(Ring.all))
+  knobbed = "turn 36,0 45,6\ntube 0,0,4,7 0,0,26,4\nblend 3\n{action}"
+  model = description.parse("{knobbed} {ring.profile}")
+  clay = Clay("{knobbed} {Ring.from_rim.profile}")
+
+  // By hand, the knob's radius is 7.07 mm at a height of 4, and it loses 0.1376 with each mm.
+  for z in 10..=20 {
+    radius = 7.066 - 0.1376 * F64(z - 4)
+    expect is_clay(model, radius - 0.01, F64(z)) and not is_clay(model, radius + 0.01, F64(z))
+  }
+
+  for sample in samples.spread(model, 12) {
+    expect clay.distance(sample.spot.point).abs() < trial.allowance(clay)
+  }
+}
+
+test "a knob that's blended on later doesn't cling to the middle of an added ring" {
+  lid = description.parse("turn {each(Ring.all).profile}\n{knob}")
+  expect is_clay(lid, 5.5, 14) and not is_clay(lid, 5.6, 14)
+}
+
+test "a blend ignores the face between two rings of one profile, or a ring and its core" {
+  inner = each("2,14 3,8 4,14", "3,8 4,14")
+  bead = "sphere 14,0,14,2\nblend 3"
+  model = description.parse("{bead}\n{each("cut turn", "turn")} {inner} 24,14 26,8 28,14")
+  expect model.distance(vec3(16.0, 0.0, 14.0)) == 0
 }

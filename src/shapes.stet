@@ -65,9 +65,58 @@ fn Section.walls_at(self, height: F64) -> List<F64> {
   walls.map(wall => wall.radius_at(height)).sorted()
 }
 
+fn Section.level_heights(self) -> List<F64> {
+  var heights = @edges.filter(edge => edge.is_level()).map(edge => edge.to.y).sorted()
+  heights.dedup()
+  heights
+}
+
+// A level stretch from the axis or a wall out to the next wall, and where the shape is beside it.
+data Span { edge: Edge, is_above: Bool, is_below: Bool }
+
+fn Span.is_face(self) -> Bool { @is_above != @is_below }
+
+// Level edges may overlap and cancel out, as the two ends of a ring do, or be crossed by a wall. So
+// this looks between the walls, to see which sides the shape is on.
+fn Section.spans_at(self, height: F64) -> List<Span> {
+  radii = [0.0] + @walls_at(height)
+  edges_through(radii.map(radius => vec2(radius, height))).filter_map(edge => {
+    if edge.to.x - edge.from.x < rounding { return none }
+    Span {
+      edge,
+      is_above: @encloses(edge.beside_middle(rounding)),
+      is_below: @encloses(edge.beside_middle(-rounding)),
+    }
+  })
+}
+
+// Whether the profile runs along the span with air on both sides, as it does to reach a ring.
+fn Section.has_no_thickness(self, span: Span) -> Bool {
+  middle = span.edge.beside_middle(0)
+  not span.is_above and not span.is_below and @edges.any(edge => {
+    edge.is_level()
+      and edge.from.y == span.edge.from.y
+      and (edge.from.x < middle.x) != (edge.to.x < middle.x)
+  })
+}
+
+// The edges, without the face of no thickness that joins a ring to the axis. The distance would
+// fall to 0 there, and blends would take it for a surface.
+fn Section.true_edges(self) -> List<Edge> {
+  var edges = copy @edges
+  for height in @level_heights() {
+    spans = @spans_at(height)
+    if not spans.any(span => @has_no_thickness(span)) { continue }
+    edges.retain(edge => not edge.is_level() or edge.from.y != height)
+    edges.append(spans.filter(span => span.is_face()).map(span => span.edge))
+  }
+
+  edges
+}
+
 fn Section.outline(self) -> Chain {
   var stretches = List<List<Ball>>(), end: Vec2? = none
-  for edge in @edges {
+  for edge in @true_edges() {
     // Where the profile runs along the axis, it makes no surface.
     if edge.from.x == 0 and edge.to.x == 0 { continue }
     if end != edge.from { stretches.push([dot_at(edge.from)]) }
@@ -156,27 +205,16 @@ pub fn Shape.is_thinner_than(self, width: F64) -> Bool {
 // A level disc or ring on a turned shape. `outward` is 1 if it faces up, and -1 if it faces down.
 pub data Face { base: Vec3, height: F64, inner_radius: F64, outer_radius: F64, outward: F64 }
 
-// Level edges may overlap and cancel out, as the two ends of a ring do, or be crossed by a wall. So
-// this looks between the walls, for places with the shape on just one side.
 pub fn Shape.level_faces(self) -> List<Face> {
   :turned(base, _, section) = @form else return []
-  var faces = List<Face>()
-  var heights = section.edges.filter(edge => edge.is_level()).map(edge => edge.to.y).sorted()
-  heights.dedup()
-  for height in heights {
-    radii = [0.0] + section.walls_at(height)
-    for at in 1..radii.size {
-      (inner_radius, outer_radius) = (radii[at - 1], radii[at])
-      middle = (inner_radius + outer_radius) / 2
-      is_above = section.encloses(vec2(middle, height + rounding))
-      is_below = section.encloses(vec2(middle, height - rounding))
-      if is_above == is_below or outer_radius - inner_radius < rounding { continue }
-      outward = if is_below { 1.0 } else { -1.0 }
-      faces.push(Face { base, height, inner_radius, outer_radius, outward })
-    }
-  }
-
-  faces
+  spans = section.level_heights().flat_map(height => section.spans_at(height))
+  spans.filter(span => span.is_face()).map(span => Face {
+    base,
+    height: span.edge.from.y,
+    inner_radius: span.edge.from.x,
+    outer_radius: span.edge.to.x,
+    outward: if span.is_below { 1.0 } else { -1.0 },
+  })
 }
 
 // No clay and no blend reaches this far.

@@ -82,3 +82,13 @@ B      to the back   14,904 mm²     10,452 mm²       4,828 mm²
 Undercut       Area  Near x,y,z
 1         5,264 mm²  0,0,3
 END
+
+# A lid with a blended ring cut around its knob
+expect_report 0 'turn 36,0 45,14' 'blend 4' 'tube 0,0,10,7 0,0,26,4' 'blend 3' \
+  'cut turn 14,14 16,8 28,8 34,14' << END
+The mold releases in 2 pieces.
+
+Piece  Pull               Takes  Only it frees  Under 2° draft
+A      straight up    7,313 mm²      7,313 mm²           0 mm²
+B      straight down  8,176 mm²      8,176 mm²           0 mm²
+END

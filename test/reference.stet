@@ -188,10 +188,12 @@ fn read_part(words: [Str], is_cut: Bool, blend: F64) -> Part {
   }
 }
 
-// A stretch that runs along the axis is no part of the surface.
+// A stretch that runs along the axis is no part of the surface. Nor is the face that joins a ring
+// to the axis, so ends that are level with each other are only joined to each other.
 fn read_profile(words: [Str]) -> List<Arc> {
-  ends = [words[0], words[words.size - 1]].map(read_point)
-  arcs = read_path(words) + ends.map(end => straight(end, vec4(0.0, end.y, 0.0, 0.0)))
+  (first, last) = (read_point(words[0]), read_point(words[words.size - 1]))
+  to_axis = [first, last].map(end => straight(end, vec4(0.0, end.y, 0.0, 0.0)))
+  arcs = read_path(words) + if first.y == last.y { [straight(first, last)] } else { to_axis }
   arcs.filter(arc => arc.at(0.5).x > 0)
 }
 
