@@ -2,6 +2,7 @@ import random
 import vectors { vec2 }
 import /test/reference { Clay }
 import ./fixtures { Sketch, add, ball, origin }
+import ./samples
 
 const every_part = """
   # A comment
@@ -61,6 +62,24 @@ test "a mistake is reported with its line" {
     ("turn 0,0 50,50 50,50.01 0,0.01", :too_fine),
     ("turn 30,0 40,50 30,0", :too_fine),
     ("blend -1", :bad_blend),
+    ("pour", :bad_pour),
+    ("pour up", :bad_pour),
+    ("pour 40,110", :bad_pour),
+    ("pour left 40,110", :bad_pour),
+    ("pour up 40", :bad_pour),
+    ("pour up 40,110,0", :bad_pour),
+    ("pour up ~40,110", :bad_pour),
+    ("pour up nan,110", :bad_pour),
+    ("pour up 28,0 40,110", :bad_pour),
+    ("pour up at 1,2,3", :bad_pour),
+    ("pour up at 1,2 40,110", :bad_pour),
+    ("pour at 1,2,3 up 40,110", :bad_pour),
+    ("pour up 0.009,110", :too_thin),
+    ("pour down -40,110", :too_thin),
+    ("pour up 100001,110", :too_large),
+    ("pour up 40,-100001", :too_large),
+    ("pour up at 0,100001,0 40,110", :too_large),
+    ("cut pour up 40,110", :bad_cut),
     ("cut blend 1", :bad_cut),
     ("cut sphere 0,0,0,1", :nothing_to_cut),
   ]
@@ -73,7 +92,24 @@ test "a mistake is reported with its line" {
     panic("a bad line was accepted")
   }
 
-  expect parse("blend 3") fails Mistake { problem: :no_shapes, .. }
+  expect parse(each("blend 3", "pour up 40,110")) fails Mistake { problem: :no_shapes, .. }
+}
+
+test "openings may be on any lines, and leave the samples where they were" {
+  model = parse("pour down 0.01,-4\n{every_part}\npour down at 1,2,3 100000,8 # A note")
+  expect model.pours == [
+    Pour { line_number: 1, way: :down, center: vec3(0.0, 0.0, -4.0), radius: 0.01 },
+    Pour { line_number: 9, way: :down, center: vec3(1.0, 2.0, 11.0), radius: 100_000 },
+  ]
+  expect samples.spread(model, 10) == samples.spread(parse(every_part), 10)
+}
+
+test "an opening can't face the other way from an earlier one" {
+  (first, second) = each(("up", "down"), ("down", "up"))
+  expect parse("pour {first} 40,110\nturn 28,0 40,110\n\npour {second} 28,0") fails Mistake {
+    line_number: some(4),
+    problem: :opposite_pour,
+  }
 }
 
 test "a turned wall is refused just if it's under a thousandth of the model's size" {
@@ -83,7 +119,7 @@ test "a turned wall is refused just if it's under a thousandth of the model's si
 }
 
 test "a damaged description is read or refused" (position: u16, new_byte: u8?) {
-  var input = copy every_part.bytes
+  var input = concat([every_part, "\npour up at 1,2,3 5,8"])
   index = Int(position) % input.size
   if new_byte is some(byte) { input[index] = byte } else { input.truncate(index) }
   _ = parse(input.utf8_lossy()) catch _ { return }

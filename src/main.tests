@@ -70,7 +70,8 @@ fn refusal(message: Str) -> CommandResult {
 test "bad input is refused" with scenarios {
   with_tool(() => {
     expect run_command("x out") == refusal("\"x\": no such file or folder")
-    expect run_command("typo out") == refusal("line 2: expected sphere, tube, turn, cut or blend")
+    expect run_command("typo out")
+      == refusal("line 2: expected sphere, tube, turn, cut, blend or pour")
     expect run_command("air out --detail 5")
       == refusal("no surface was found: the model is all cut away, or needs more --detail")
     for option in ["--pieces 0", "--pieces 9", "--detail 0", "--detail 501", "--draft 91"] {

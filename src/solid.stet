@@ -2,6 +2,7 @@
 part mouths
 
 import ./geometry { Bounds, Vec3 }
+import ./pours { Pour }
 import ./shapes { Shape }
 
 pub type Action = add | cut
@@ -27,15 +28,22 @@ fn Step.join(self, distance: F64, to_shape: F64) -> F64 {
   }
 }
 
-// `openings` has an entry for each step.
-pub type Solid { steps: List<Step>, openings: List<Opening?>, pub readonly bounds: Bounds }
+// `openings` has an entry for each step, and is about the mouths of cuts. `pours` is the pouring
+// openings, which play no part in the clay.
+pub type Solid {
+  steps: List<Step>,
+  openings: List<Opening?>,
+  pub readonly bounds: Bounds,
+  pub readonly pours: List<Pour> = [],
+}
 
-pub fn Solid.new(take steps: List<Step>) -> Solid {
+pub fn Solid.new(take steps: List<Step>, pours: [Pour] = []) -> Solid {
   require steps.any(step => step.action == :add)
 
   var solid = Solid.rough(steps)
   solid.openings = List.filled_by(steps.size, at => find_opening(steps, at))
   solid.shrink_bounds()
+  solid.pours = pours
   solid
 }
 
