@@ -1,20 +1,22 @@
 // Plans the mold: which pieces it has, and which of them takes each sample.
 import parallel
 import ./cover { Reach }
+import ./pours { is_open }
 import ./pulls { Pull, candidates }
 import ./rays { Spot }
 import ./samples { Sample }
 import ./solid { Solid }
 
 // A piece is a position in the mold's list of pieces.
-pub type Fate = piece(Size) | trapped
+pub type Fate = open | piece(Size) | trapped
 
 pub fn frees(solid: Solid, pull: Pull, spot: Spot) -> Bool {
   rays.is_clear(solid, spot, pull.direction())
 }
 
 pub spec fn is_true_fate(solid: Solid, pieces: [Pull], spot: Spot, fate: Fate) -> Bool {
-  match fate {
+  (fate == :open) == is_open(solid, spot) and match fate {
+    :open => true
     :piece(at) => at < pieces.size and frees(solid, pieces[at], spot)
     :trapped => every pull in pieces { not frees(solid, pull, spot) }
   }
@@ -30,19 +32,30 @@ pub type Mold {
   pub readonly pieces: List<Pull>,
   pub readonly fates: List<Fate>,
 }
-  // Every sample has exactly one piece, or is trapped.
+  // Every sample is exactly one of these: open, taken by one piece, or trapped.
   claim @fates.size == @samples.size
 
   // A sample's path is clear along its piece's pull. If it's trapped, no piece has a clear path.
   claim every at, sample in @samples { is_true_fate(@solid, @pieces, sample.spot, @fates[at]) }
 
-  // Every piece frees a sample that the others can't.
+  // An opening never hides an undercut.
+  claim every at, sample in @samples {
+    if @fates[at] == :open {
+      any pour in @solid.pours {
+        pour.holds(@solid, sample.spot) and rays.is_clear(@solid, sample.spot, pour.way.direction())
+      }
+    }
+  }
+
+  // Every piece frees a sample that the others can't, and that isn't open.
   claim every at in 0..@pieces.size {
-    any sample in @samples { alone_frees(@solid, @pieces, at, sample.spot) }
+    any sample in @samples {
+      not is_open(@solid, sample.spot) and alone_frees(@solid, @pieces, at, sample.spot)
+    }
   }
 
 pub spec fn Mold.lets_go_of(self, spot: Spot) -> Bool {
-  any pull in @pieces { frees(@solid, pull, spot) }
+  is_open(@solid, spot) or any pull in @pieces { frees(@solid, pull, spot) }
 }
 
 // While there's room for another piece, a sample is trapped only if no candidate at all frees it.
@@ -58,7 +71,8 @@ pub fn plan(solid: Solid, samples: [Sample], max_pieces: Size) -> Mold {
   claim identical(result.solid, solid) and identical(result.samples[..], samples)
   claim result.keeps_to(max_pieces)
 
-  chosen = cast_rays(solid, samples).choose(pulls.opposite_pairs(), max_pieces)
+  molded = samples.filter(sample => not is_open(solid, sample.spot))
+  chosen = cast_rays(solid, molded).choose(pulls.opposite_pairs(), max_pieces)
   pieces = chosen.map(at => candidates[at])
   fates = parallel.map(samples, sample => fate_of(solid, pieces, sample.spot))
   Mold { solid, samples, pieces, fates }
@@ -83,6 +97,7 @@ fn cast_rays(solid: Solid, samples: [Sample]) -> Reach {
 pub fn fate_of(solid: Solid, pieces: [Pull], spot: Spot) -> Fate {
   claim is_true_fate(solid, pieces, spot, result)
 
+  if is_open(solid, spot) { return :open }
   first = pieces.find_where(pull => frees(solid, pull, spot)) else return :trapped
   partner = pieces.find(pieces[first].opposite()) else return :piece(first)
   suits_partner = faces(solid, pieces[partner], spot) and frees(solid, pieces[partner], spot)

@@ -69,6 +69,7 @@ test "fates agree with the reference, for a sketch" (sketch: Sketch, max_pieces:
   for at, sample in mold.samples {
     directions = mold.pieces.map(pull => pull.direction())
     match mold.fates[at] {
+      :open => panic("it has no opening")
       :piece(piece) => expect not trial.digs_in(lean, sample.spot.point, directions[piece])
       :trapped => for direction in directions {
         if sample.spot.normal.dot(direction) > 0 {
@@ -92,6 +93,7 @@ test "fates agree with exact geometry, for a cluster of balls" (
     gaps =
       mold.pieces.map(pull => closest_approach(sample.spot.point, pull.direction(), centers) - 5)
     match mold.fates[at] {
+      :open => panic("it has no opening")
       :piece(piece) => expect gaps[piece] > -slack
       :trapped => expect gaps.all(gap => gap < slack)
     }
@@ -122,4 +124,37 @@ test "a hollow that's sealed by a thin skin is trapped" {
   ceiling =
     mold.samples.find_where(sample => sample.spot.point.z > 4 and sample.spot.normal.z < -0.9)
   expect ceiling is some(at) and mold.fates[at] == :trapped
+}
+
+test "a tumbler with its mouth open drops out of one piece" {
+  mold = planned(description.parse("turn 28,0 40,110\npour up 40,110"), each(1, 4))
+  expect mold.pull_names() == ["straight down"]
+  for at, sample in mold.samples {
+    expect mold.fates[at] == if sample.spot.normal.z > 0.9 { :open } else { :piece(0) }
+  }
+}
+
+test "the mouth is molded where a handle covers it" {
+  handle = "tube -42,0,44,4 -42,0,80,4 42,0,80,4 42,0,44,4"
+  mold = planned(description.parse("turn 30,0 45,50\n{handle}\npour up 45,50"))
+  expect mold.pull_names() == ["to the front", "to the back"]
+  for at, sample in mold.samples {
+    point = sample.spot.point
+    expect (mold.fates[at] == :open) == (point.z.is_near(50, 0.001) and point.y.abs() > 4)
+    expect mold.fates[at] != :trapped
+  }
+}
+
+test "an opening doesn't hide a sealed hollow that lies in it" {
+  mold = planned(description.parse("turn 28,0 40,40\ncut turn 20,39 20,39.5\npour up 40,40"))
+  expect mold.fates.has(:trapped)
+  for at, sample in mold.samples {
+    point = sample.spot.point
+    expect (mold.fates[at] == :trapped) == (38 < point.z < 39.9 and point.xy().length() < 21)
+  }
+}
+
+test "an open mouth's clay still blocks other paths" {
+  mold = planned(description.parse("turn 20,0 10,20 20,40\npour up 20,40"), max_pieces: 1)
+  expect mold.fates.has(:trapped)
 }

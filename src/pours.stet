@@ -1,7 +1,53 @@
 // The openings that slip is poured through. They add and remove no clay.
+import vectors { vec3 }
 import ./geometry { Vec3 }
+import ./rays { Spot }
+import ./solid { Solid }
 
 pub type Way = up | down
 
+pub fn Way.direction(self) -> Vec3 {
+  vec3(0.0, 0.0, if self == :up { 1.0 } else { -1.0 })
+}
+
+// Without the rounding, a slope that's exactly at a limit would be open in speckles.
+fn Way.degrees_from(self, normal: Vec3) -> F64 {
+  normal.dot(@direction()).clamp(-1, 1).acos().to_degrees().round_to(2)
+}
+
 // A level circle that faces up or down. The report knows it by its line in the description.
 pub data Pour { line_number: Int, way: Way, center: Vec3, radius: F64 }
+
+const max_height_gap = 2.0
+const max_degrees = 45.0
+
+// Whether the spot lies in this opening, be it open or covered.
+pub fn Pour.holds(self, solid: Solid, spot: Spot) -> Bool {
+  // Without the slack, surface that's exactly at a limit would be left out.
+  (offset, slack) = (spot.point - @center, rays.spot_precision(solid))
+  if offset.xy().length() > @radius + slack or offset.z.abs() > max_height_gap + slack {
+    return false
+  }
+
+  degrees = @way.degrees_from(spot.normal)
+  if degrees <= max_degrees { return true }
+
+  // On the rim's very edge, a normal is a mix of the mouth's and the wall's, so the wall's piece
+  // may not free it. From just beyond such a spot, the nearest surface is the mouth.
+  beyond = spot.point + @way.direction() * (4 * slack)
+  degrees < 90
+    and rays.normal_at(solid, beyond) is some(normal)
+    and @way.degrees_from(normal) <= max_degrees
+}
+
+// No plaster touches an open spot.
+pub fn is_open(solid: Solid, spot: Spot) -> Bool {
+  // An opening never hides an undercut, and leaves nothing in it to be molded that isn't covered.
+  claim result == any pour in solid.pours {
+    pour.holds(solid, spot) and rays.is_clear(solid, spot, pour.way.direction())
+  }
+
+  solid.pours.any(pour => {
+    pour.holds(solid, spot) and rays.is_clear(solid, spot, pour.way.direction())
+  })
+}

@@ -54,21 +54,29 @@ fn next_crossing(solid: Solid, ray: Ray, from: F64) -> Crossing? {
   none
 }
 
+// The farthest that a spot's point lies from the surface.
+pub fn spot_precision(solid: Solid) -> F64 { solid.tolerance() / 64 }
+
 fn spot_at(solid: Solid, ray: Ray, crossing: Crossing) -> Spot {
   tolerance = solid.tolerance()
   var air = crossing.air, clay = crossing.clay
-  while (air - clay).abs() > tolerance / 64 {
+  while (air - clay).abs() > spot_precision(solid) {
     middle = (air + clay) / 2
     if solid.distance(ray.at(middle)) < 0 { clay = middle } else { air = middle }
   }
 
   point = ray.at(air)
   toward_air = ray.direction * (air - clay).sign()
-  normal = gradient(solid, point, tolerance / 64).normalize() else toward_air
+  normal = normal_at(solid, point) else toward_air
 
   // At the bottom of a sharp crease, lifting off one wall would end inside the other.
   lifted = point + normal * tolerance
   Spot { point, normal, launch: if solid.distance(lifted) > 0 { lifted } else { point } }
+}
+
+// The way that the surface nearest to a point faces.
+pub fn normal_at(solid: Solid, point: Vec3) -> Vec3? {
+  gradient(solid, point, spot_precision(solid)).normalize()
 }
 
 fn gradient(solid: Solid, point: Vec3, step: F64) -> Vec3 {

@@ -91,7 +91,7 @@ fn Study.new(planned: Mold, min_draft: MinDraft, detail: Detail) -> Study {
 // The views are finer than the samples, so they may find an undercut that lies between them.
 pub type Verdict = releases | locks | locks_between_samples
 
-// Each sample, and each spot that any view's rays meet, has a way out with one of the pieces.
+// Each sample, and each spot that any view's rays meet, is open or has a way out with a piece.
 pub spec fn Study.frees_every_spot(self) -> Bool {
   (every sample in @mold.samples { @mold.lets_go_of(sample.spot) }) and every view in @views {
     every at in 0..view.side * view.side {

@@ -21,3 +21,13 @@ test "planning again adds a piece for an undercut between the samples, if the li
     expect studied.verdict() == verdict and studied.mold.pieces.size == max_pieces
   }
 }
+
+test "open surface that only the views show takes no piece, and doesn't lock the mold" {
+  model = description.parse("turn 28,0 40,110\npour up 40,110")
+  studied = examine(model, each(1, 4), 2, each(1, 2, 7)) else panic("it has a surface")
+  expect studied.verdict() == :releases and studied.mold.pieces.size == 1
+  shown = studied.views.flat_map(view => view.pixels.filter_map(cell => cell))
+  on_mouth = shown.filter(pixel => pixel.spot.normal.z > 0.9)
+  expect not on_mouth.is_empty()
+  expect on_mouth.all(pixel => pixel.fate == :open and not pixel.is_barely_sloped)
+}
