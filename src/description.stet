@@ -19,6 +19,7 @@ pub table Problem | message: Str {
   bad_cut         | "expected sphere, tube or turn after cut"
   bad_pour        | "an opening is written: pour up|down [at X,Y,Z] RADIUS,HEIGHT"
   opposite_pour   | "this opening faces the other way from an earlier one, so the slip would run out"
+  nothing_open    | "this opening has no open sample of its own: check its height, or try more --detail"
   rounded_end     | "an end has no corner to round, so the first and last points can't have a ~"
   too_large       | "a length can't be over 100,000 mm"
   too_thin        | "a radius has to be at least 0.01 mm"

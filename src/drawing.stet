@@ -29,18 +29,23 @@ pub fn draw(view: View, piece_count: Int, radius: F64) -> Html {
   }
 
   layers.push(path("barely-sloped", region(view, radius, pixel => pixel.is_barely_sloped)))
+  layers.push(opening(region(view, radius, pixel => pixel.fate == :open)))
   layers.push(path("trapped", region(view, radius, pixel => pixel.fate == :trapped)))
   layers.push(path("edge", borders(view, radius, (a, b) => view.stands_out(a, b))))
   layers.push(dividing_line(borders(view, radius, (a, b) => view.parts(a, b))))
   "{layers}"
 }
 
-// The classes are in style.svg.
+// The classes are in style.svg and opening.svg.
 pub fn path(class: Str, outline: Str) -> Html {
   if outline.is_empty() { "" } else { "<path class='{class}' d='{outline}'/>\n" }
 }
 
 pub fn dividing_line(outline: Str) -> Html { "{path("halo", outline)}{path("dividing", outline)}" }
+
+pub fn opening(outline: Str) -> Html {
+  "{path("open", outline)}{path("open-halo", outline)}{path("open-rim", outline)}"
+}
 
 fn region(view: View, radius: F64, includes: fn(Pixel) -> Bool) -> Text {
   mask = view.pixels.map(cell => cell is some(pixel) and includes(pixel))

@@ -1,7 +1,8 @@
-// Sums up a mold: what each piece takes, and where the trapped samples are.
+// Sums up a mold: what each piece takes, what's left open, and where the trapped samples are.
 import math
 import ./geometry { Bounds, Vec3 }
 import ./mold { Mold }
+import ./pours { Pour }
 import ./pulls { Pull }
 import ./rays { Spot }
 import ./samples { Sample }
@@ -19,15 +20,27 @@ pub fn is_barely_sloped(spot: Spot, pull: Pull, min_draft: MinDraft) -> Bool {
 // These are areas. `sole` is what no other piece could free.
 pub data Share { pull: Pull, area: F64 = 0, sole: F64 = 0, barely_sloped: F64 = 0 }
 
+// The areas that count for one opening.
+pub data Inlet { pour: Pour, open: F64 = 0, covered: F64 = 0 }
+
 // Trapped samples that lie together. `point` is the one nearest their middle.
 pub data Undercut { area: F64, point: Vec3 }
 
-// There's a share for each piece, in order. The largest undercut is first.
-pub data Findings { area: F64, min_draft: MinDraft, shares: List<Share>, undercuts: List<Undercut> }
+// There's a share for each piece and an inlet for each opening, in order. The largest undercut is
+// first.
+pub data Findings {
+  area: F64,
+  min_draft: MinDraft,
+  shares: List<Share>,
+  inlets: List<Inlet>,
+  undercuts: List<Undercut>,
+}
 
-// They list just this mold's pulls, in order, and have an undercut just if a sample is trapped.
+// They list just this mold's pulls and openings, in order, and have an undercut just if a sample is
+// trapped.
 pub spec fn Findings.is_of(self, planned: Mold) -> Bool {
   @shares.map(share => share.pull) == planned.pieces
+    and identical(@inlets.map(inlet => inlet.pour), planned.solid.pours)
     and @undercuts.is_empty() == not planned.fates.has(:trapped)
 }
 
@@ -38,6 +51,7 @@ pub fn Findings.new(planned: Mold, spacing: F64, min_draft: MinDraft) -> Finding
     area: math.sum_of(planned.samples, sample => sample.area),
     min_draft,
     shares: shares_of(planned, min_draft),
+    inlets: inlets_of(planned),
     undercuts: group(trapped_samples(planned), 2 * spacing),
   }
 }
@@ -59,6 +73,23 @@ fn shares_of(planned: Mold, min_draft: MinDraft) -> List<Share> {
   }
 
   shares
+}
+
+fn inlets_of(planned: Mold) -> List<Inlet> {
+  claim identical(result.map(inlet => inlet.pour), planned.solid.pours)
+
+  var inlets = planned.solid.pours.map(pour => Inlet { pour })
+  for at, sample in planned.samples {
+    first = pours.counted_for(planned.solid, sample.spot) else continue
+    edit inlet = inlets[first]
+    if planned.fates[at] == :open {
+      inlet.open += sample.area
+    } else {
+      inlet.covered += sample.area
+    }
+  }
+
+  inlets
 }
 
 pub fn trapped_samples(planned: Mold) -> List<Sample> {

@@ -33,3 +33,26 @@ test "two bubbles are two undercuts, and all the areas add up" {
   freed = math.sum_of(found.shares, share => share.area)
   expect (freed + found.trapped_area()).is_near(found.area, 1e-6)
 }
+
+// The area of the samples that face up at a height of 10, between two radii.
+fn mouth_area(text: Str, inner: F64, outer: F64) -> F64 {
+  on_mouth = samples.spread(description.parse(text), 20).filter(sample => {
+    Spot { point, normal, .. } = sample.spot
+    normal.z > 0.5.sqrt() and point.z.is_near(10, 0.001) and inner <= point.xy().length() < outer
+  })
+
+  math.sum_of(on_mouth, sample => sample.area)
+}
+
+test "a spot counts for its first opening, and for a piece only if it's covered" {
+  set_time_limit(120s)
+  dish = "turn 15,0 20,10\nturn 5,15 5,18\npour up 11,10\npour up 20,10"
+  found = findings_of(dish)
+  [middle, around] = found.inlets else panic("expected two openings")
+  expect middle.pour.line_number == 3 and around.pour.line_number == 4
+  expect middle.covered > 0 and middle.covered.is_near(mouth_area(dish, 0, 5), 1e-6)
+  expect middle.open.is_near(mouth_area(dish, 5, 11), 1e-6)
+  expect around.open.is_near(mouth_area(dish, 11, 21), 1e-6) and around.covered == 0
+  freed = math.sum_of(found.shares, share => share.area)
+  expect (freed + found.trapped_area() + middle.open + around.open).is_near(found.area, 1e-6)
+}

@@ -34,7 +34,7 @@ fn piece_entries(found: Findings) -> List<Entry> {
 fn mark_entries(found: Findings) -> List<Entry> {
   dots =
     List.filled_by(21, at => marks.dot(vec2(F64(at % 7 - 3), F64(at / 7 - 1)) * marks.dot_spacing))
-  [
+  var entries: List<Entry> = [
     Entry { symbol: drawing.dividing_line("M-14,0h28"), text: "Dividing line" },
     Entry {
       symbol: drawing.path("barely-sloped", swatch),
@@ -43,6 +43,11 @@ fn mark_entries(found: Findings) -> List<Entry> {
     Entry { symbol: drawing.path("trapped", swatch), text: "Trapped" },
     Entry { symbol: drawing.path("hidden", dots.join("")), text: "Trapped, and out of sight" },
   ]
+  if not found.inlets.is_empty() {
+    entries.push(Entry { symbol: drawing.opening(swatch), text: "Pouring opening" })
+  }
+
+  entries
 }
 
 fn column(entries: [Entry], x: Int) -> Html {

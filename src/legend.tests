@@ -1,13 +1,15 @@
 import /test/picture { Group }
-import ./findings { Share }
+import ./findings { Inlet, Share }
+import ./fixtures { origin }
+import ./pours { Pour }
 import ./pulls { Pull }
 
-fn sample_legend() -> Group {
+fn sample_legend(inlets: [Inlet] = []) -> Group {
   shares: List<Share> = [
     Share { pull: Pull { bearing: 0, tilt: 90 }, area: 900, sole: 700, barely_sloped: 5 },
     Share { pull: Pull { bearing: 90, tilt: -15 }, area: 80, sole: 0.2, barely_sloped: 6 },
   ]
-  key = Legend(Findings { area: 980, min_draft: 3, shares, undercuts: [] })
+  key = Legend(Findings { area: 980, min_draft: 3, shares, inlets, undercuts: [] })
   picture.read_groups("<g>{key.drawn.xml()}</g>")[0]
 }
 
@@ -29,4 +31,12 @@ test "each mark is beside its own meaning" {
   ] {
     expect key.labels.min_by(label => key.distance_to(paint, label.place))?.text == meaning
   }
+}
+
+test "there's a row for pouring openings just if the model has one" {
+  key = sample_legend([
+    Inlet { pour: Pour { line_number: 2, way: :up, center: origin, radius: 9 } },
+  ])
+  expect key.labels.min_by(label => key.distance_to("open", label.place))?.text == "Pouring opening"
+  expect not sample_legend().labels.any(label => label.text == "Pouring opening")
 }

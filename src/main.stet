@@ -62,7 +62,11 @@ fn run(options: Options) -> Study {
   claim before io.save(path, _, _) { io.is_same_file(options.model.path(), path) returned false }
 
   model = read_model(options)
-  studied = study.examine(model, options.pieces, options.draft, options.detail)
+  examined = study.examine(model, options.pieces, options.draft, options.detail) catch mistake {
+    fail bad_input(mistake.message())
+  }
+
+  studied = examined
     else fail bad_input("no surface was found: the model is all cut away, or needs more --detail")
 
   picture = sheet.render(options.model.text(), studied)

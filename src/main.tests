@@ -13,6 +13,10 @@ fn with_tool(scene: fn()) {
       ("typo", "sphere 0,0,0,20\nspeer 0,0,9,20"),
       ("tumbler", "# A tumbler\nturn ~30,0 40,80\n"),
       ("fluted", "turn 0,0 ~30,0 30,50\nblend 4\ncut tube 30,0,20,5 ~30,0,40,5\n"),
+      ("mistyped", "turn 28,0 40,110\n# The height is mistyped\npour up 40,100\n"),
+      ("leaky", "pour up 40,110\nturn 28,0 40,110\n\npour down 28,0\n"),
+      ("twice", "turn 28,0 40,110\npour up 40,110\npour up 20,110\n"),
+      ("sealed", "turn 28,0 40,110\ncut turn 20,50 20,60\npour up 20,50\n"),
       ("air", "sphere 0,0,0,20\ncut sphere 0,0,0,30"),
     ],
     scene,
@@ -85,6 +89,18 @@ test "a ~ on an end is refused, with no report and no picture" with scenarios {
   with_tool(() => {
     expect run_command("tumbler out --detail 20") == refusal("line 2: {reason}")
     expect run_command("fluted out --detail 20") == refusal("line 3: {reason}")
+    expect read_file("out") is none
+  })
+}
+
+test "an opening that can't be poured through is refused, with no report and no picture"
+    with scenarios {
+  closed = "this opening has no open sample of its own: check its height, or try more --detail"
+  opposed = "this opening faces the other way from an earlier one, so the slip would run out"
+  with_tool(() => {
+    expect run_command("{each("mistyped", "twice", "sealed")} out --detail 20")
+      == refusal("line 3: {closed}")
+    expect run_command("leaky out --detail 20") == refusal("line 4: {opposed}")
     expect read_file("out") is none
   })
 }

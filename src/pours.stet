@@ -2,6 +2,7 @@
 import vectors { vec3 }
 import ./geometry { Vec3 }
 import ./rays { Spot }
+import ./samples { Sample }
 import ./solid { Solid }
 
 pub type Way = up | down
@@ -32,12 +33,10 @@ pub fn Pour.holds(self, solid: Solid, spot: Spot) -> Bool {
   degrees = @way.degrees_from(spot.normal)
   if degrees <= max_degrees { return true }
 
-  // On the rim's very edge, a normal is a mix of the mouth's and the wall's, so the wall's piece
-  // may not free it. From just beyond such a spot, the nearest surface is the mouth.
-  beyond = spot.point + @way.direction() * (4 * slack)
-  degrees < 90
-    and rays.normal_at(solid, beyond) is some(normal)
-    and @way.degrees_from(normal) <= max_degrees
+  // On the very edge of a shallow dish, a normal is a mix of the mouth's and the wall's. If it
+  // leads behind the wall, the wall's piece may not free it, so it's taken for the mouth's.
+  beside_wall = spot.point - @way.direction() * (4 * slack)
+  degrees < 90 and rays.normal_at(solid, beside_wall) is some(wall) and wall.dot(spot.normal) < 0
 }
 
 // No plaster touches an open spot.
@@ -50,4 +49,13 @@ pub fn is_open(solid: Solid, spot: Spot) -> Bool {
   solid.pours.any(pour => {
     pour.holds(solid, spot) and rays.is_clear(solid, spot, pour.way.direction())
   })
+}
+
+// A spot counts for the first opening that it lies in.
+pub fn counted_for(solid: Solid, spot: Spot) -> Size? {
+  solid.pours.find_where(pour => pour.holds(solid, spot))
+}
+
+pub fn has_open_sample(solid: Solid, at: Int, samples: [Sample]) -> Bool {
+  samples.any(sample => counted_for(solid, sample.spot) == at and is_open(solid, sample.spot))
 }

@@ -1,6 +1,6 @@
 // Puts the findings into words.
 import unicode
-import ./findings { Findings }
+import ./findings { Findings, Inlet }
 import ./geometry { Vec3 }
 import ./study { Study }
 
@@ -30,8 +30,9 @@ pub fn full_text(studied: Study) -> Text {
   claim result.starts_with(true_opening(studied))
 
   found = studied.findings
+  openings = if found.inlets.is_empty() { "" } else { "\n{opening_table(found)}" }
   undercuts = if found.undercuts.is_empty() { "" } else { "\n{undercut_table(found)}" }
-  "{headline(studied)}\n\n{piece_table(found)}{undercuts}"
+  "{headline(studied)}\n\n{piece_table(found)}{openings}{undercuts}"
 }
 
 fn piece_table(found: Findings) -> Text {
@@ -49,6 +50,15 @@ fn piece_table(found: Findings) -> Text {
   }
 
   unicode.format_table(rows, [:left, :left, :right, :right, :right])
+}
+
+fn opening_table(found: Findings) -> Text {
+  var rows: List<List<Text>> = [["Opening", "Faces", "Open", "Covered"]]
+  for Inlet { pour, open, covered } in found.inlets {
+    rows.push(["line {pour.line_number}", pour.way.name, area_text(open), area_text(covered)])
+  }
+
+  unicode.format_table(rows, [:left, :left, :right, :right])
 }
 
 fn undercut_table(found: Findings) -> Text {

@@ -8,6 +8,7 @@ import ./report
 import ./study { Study, Viewpoint }
 
 const style: Html = embed "style.svg"
+const opening_style: Html = embed "opening.svg"
 const width = 1260
 const header_height = 90
 const view_size = 420
@@ -18,9 +19,10 @@ pub fn render(title: Str, studied: Study) -> Text {
   key = Legend(studied.findings)
   key_top = header_height + 2 * view_size + 40
   height = key_top + key.height
+  styles: Html = if studied.findings.inlets.is_empty() { style } else { "{style}{opening_style}" }
   page: Html = """
     <svg xmlns='http://www.w3.org/2000/svg' viewBox='0 0 {width} {height}'>
-    {style}
+    {styles}
     <pattern id='hatch' width='4' height='4' patternUnits='userSpaceOnUse' patternTransform='rotate(45)'>
     <rect width='4' height='4' fill='#fff' opacity='0.35'/><rect width='1.2' height='4' fill='#33291f' opacity='0.6'/>
     </pattern>

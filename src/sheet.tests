@@ -23,6 +23,7 @@ test "a ball has two pieces, and nothing marked as trapped" {
   expect page.count("class='hidden'") == 1 and page.count("class='trapped'") == 1
   expect page.count(">B</text>") == 7 and not page.contains(">C</text>")
   expect page.contains("&lt;salt &amp; pepper&gt;")
+  expect not page.contains("open")
 }
 
 test "the report lists all seven bubbles, and each view numbers six" {
@@ -183,6 +184,40 @@ test "each caption says where its view is from" {
       expect caption.contains(high) == (toward.component(axis) > 0.01)
     }
   }
+}
+
+test "open surface is drawn where it lies, unhatched and with a line around it" {
+  set_time_limit(120s)
+
+  // The ball is sliced off level to leave a mouth that has a radius of 12.
+  model = description.parse("sphere 0,0,0,20\ncut turn 20,16 20,30\npour up 12,16")
+  studied = study.examine(model, 2, 90, 16) else panic("it has a surface")
+  groups = picture.read_groups(render("jar", studied))
+  top = Panel(groups[Int(Viewpoint.top)])
+  for step in 0..24 {
+    outward = Vec3.of(vec2(F64(step).cos(), F64(step).sin()), 0.0)
+    for radius in [0.0, 6.0, 11.0, 13.0, 18.0] {
+      place = top.place(outward * radius)
+      expect (top.drawn.color_at(place) == "open") == (radius < 12)
+      expect top.drawn.is_hatched_at(place) == (radius > 12)
+    }
+
+    expect top.drawn.distance_to("open-rim", top.place(outward * 12.0)) < 0.5 * top.scale
+  }
+
+  for at, viewpoint in Viewpoint.all {
+    expect groups[at].lines("open").is_empty() == (viewpoint.tilt < 0)
+    expect groups[at].lines("open-rim").all(line => line.first() == line.last())
+  }
+}
+
+test "open surface has a pattern of its own, on a dark ground" {
+  page = sheet_for("tumbler", "turn 28,0 40,110\npour up 40,110")
+  expect page.contains(".open \{ fill: url(#ripples) }")
+  ground =
+    page.cut_text("<pattern id='ripples'").1?.cut_text("fill='").1 else panic("it has a fill")
+  expect not is_red(ground)
+    and ground[1..7].bytes.chunks(2).all(hex => (hex.parse_digits(16) else 255) < 80)
 }
 
 fn is_red(color: Str) -> Bool {

@@ -1,8 +1,10 @@
 // All that's worked out about a model: its mold, the views of it, and the verdict.
+import ./description { Mistake }
 import ./findings { Findings, MinDraft }
 import ./mold { Mold }
+import ./pours
 import ./pulls { Bearing, Pull, Tilt }
-import ./samples { Detail }
+import ./samples { Detail, Sample }
 import ./solid { Solid }
 import ./views { Camera, View }
 
@@ -37,6 +39,10 @@ pub type Study {
 
 const max_replans = 4
 
+spec fn can_pour(model: Solid, surface: [Sample]) -> Bool {
+  every at in 0..model.pours.size { pours.has_open_sample(model, at, surface) }
+}
+
 // It's the study that was asked for. Planning again may add samples, but never loses one.
 pub spec fn Study.is_of(
   self,
@@ -50,15 +56,26 @@ pub spec fn Study.is_of(
     and @mold.keeps_to(max_pieces)
     and identical(@findings.min_draft, min_draft)
     and identical(@mold.samples.first_items(grid.size), grid[..])
+    and can_pour(model, grid)
 }
 
 // Returns none if the samples find no surface, which would otherwise count as releasing.
 pub fn examine(model: Solid, max_pieces: Size, min_draft: MinDraft, detail: Detail) -> Study? {
-  claim (result is none) == samples.spread(model, detail).is_empty()
-  claim if result is some(studied) { studied.is_of(model, max_pieces, min_draft, detail) }
+  spec grid = samples.spread(model, detail)
+  claim fails == (not grid.is_empty() and not can_pour(model, grid))
+  claim if succeeds { (result is none) == grid.is_empty() }
+  claim if succeeds and result is some(studied) {
+    studied.is_of(model, max_pieces, min_draft, detail)
+  }
 
   var surface = samples.spread(model, detail)
   if surface.is_empty() { return none }
+  for at, pour in model.pours {
+    if not pours.has_open_sample(model, at, surface) {
+      fail Mistake { line_number: pour.line_number, problem: :nothing_open }
+    }
+  }
+
   var studied = Study(mold.plan(model, surface, max_pieces), min_draft, detail)
 
   // A plan may only seem to work because its undercut fell between samples. Sample that too.

@@ -73,7 +73,8 @@ fn Figure.covers(self, place: Vec2) -> Bool {
 // The last solid paint that was put there. Shadows and hatching let it show through.
 pub fn Group.color_at(self, place: Vec2) -> Text {
   top = @figures.last_where(figure => {
-    (figure.paint.starts_with("#") or figure.paint is "clay" | "trapped") and figure.covers(place)
+    (figure.paint.starts_with("#") or figure.paint is "clay" | "open" | "trapped")
+      and figure.covers(place)
   })
 
   top?.paint else "paper"
