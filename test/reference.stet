@@ -111,8 +111,18 @@ fn Part.extremes(self) -> List<Vec3> {
   }))
 }
 
+// A pouring opening. `way` is straight up or straight down.
+data Hole { center: Vec3, radius: F64, way: Vec3 }
+
 // A blend may swell the clay past the box from `low` to `high`.
-pub type Clay { parts: List<Part>, low: Vec3, high: Vec3, swelling: F64, is_lean: Bool = false }
+pub type Clay {
+  parts: List<Part>,
+  holes: List<Hole>,
+  low: Vec3,
+  high: Vec3,
+  swelling: F64,
+  is_lean: Bool = false,
+}
 
 pub fn Clay.size(self) -> F64 { (@high - @low).max_abs_component() }
 
@@ -144,6 +154,19 @@ pub fn Clay.distance(self, point: Vec3) -> F64 {
   distance
 }
 
+// The way out of the first opening that a spot on the surface lies in.
+pub fn Clay.way_out(self, spot: Vec3) -> Vec3? {
+  slopes = [vec3(1e-4, 0.0, 0.0), vec3(0.0, 1e-4, 0.0), vec3(0.0, 0.0, 1e-4)].map(
+    step => @distance(spot + step) - @distance(spot - step)
+  )
+  facing = vec3(slopes[0], slopes[1], slopes[2])
+  @holes.first_where(hole => {
+    (spot - hole.center).xy().length() <= hole.radius
+      and (spot.z - hole.center.z).abs() <= 2
+      and facing.dot(hole.way) >= facing.xy().length()
+  })?.way
+}
+
 fn blended(a: F64, b: F64, width: F64) -> F64 {
   if width == 0 { return min(a, b) }
   share = (0.5 + (b - a) / (2 * width)).clamp(0, 1)
@@ -152,12 +175,14 @@ fn blended(a: F64, b: F64, width: F64) -> F64 {
 
 // The description has to be a valid one.
 pub fn Clay.new(description: Str) -> Clay {
-  var parts = List<Part>(), blend = 0.0
+  var parts = List<Part>(), holes = List<Hole>(), blend = 0.0
   for line in description.lines() {
     words = line.cut('#').0.words().list()
     match words {
       [] => {}
       ["blend", width] => blend = read_point(width).x
+      ["pour", way, "at", base, rim] => holes.push(read_hole(way, base, rim))
+      ["pour", way, rim] => holes.push(read_hole(way, "0,0,0", rim))
       ["cut", ..] => parts.push(read_part(words[1..], true, blend))
       else => parts.push(read_part(words, false, blend))
     }
@@ -171,7 +196,15 @@ pub fn Clay.new(description: Str) -> Clay {
     swelling += part.blend / 4
   }
 
-  Clay { parts, low, high, swelling }
+  Clay { parts, holes, low, high, swelling }
+}
+
+fn read_hole(way: Str, base: Str, rim: Str) -> Hole {
+  Hole {
+    center: read_point(base).xyz() + vec3(0.0, 0.0, read_point(rim).y),
+    radius: read_point(rim).x,
+    way: vec3(0.0, 0.0, if way == "down" { -1.0 } else { 1.0 }),
+  }
 }
 
 fn read_part(words: [Str], is_cut: Bool, blend: F64) -> Part {

@@ -34,18 +34,34 @@ const bored_bead = """
 
 const waisted_vase = "turn 20,0 ~19,50 20,100"
 
+const tumbler = "turn 28,0 40,110\npour up 40,110"
+
+// Its handle covers some of its mouth.
+const basket = """
+  turn 30,0 45,50
+  tube -42,0,44,4 -30,0,80,4 30,0,80,4 42,0,44,4
+  pour up 45,50
+  """
+
+const ball_on_a_stub = """
+  sphere 0,0,0,30
+  blend 4
+  turn at 5,0,0 10,-20 12,-42
+  pour down at 5,0,0 12,-42
+  """
+
 fn pulls_that_release(description: Str) -> List<Text> {
   io.save("model", description)
   program = Env.get("PROGRAM") else panic("stet test sets PROGRAM")
   report = exec.output(exec.any_program(program, ["model", "picture.svg", "--detail", "40"]))
-  report.lines()[3..].map(row => row[1..].trim().cut_text("  ").0)
+  report.split_text("\n\n").list()[1].lines()[1..].map(row => row[1..].trim().cut_text("  ").0)
 }
 
 fn really_releases(name: Str, description: Str) -> Bool {
   (clay, pulls) = (Clay(description), pulls_that_release(description))
   directions = pulls.map(pull => words.direction(pull))
   var rng = random.new(1)
-  spots = trial.random_spots(clay, 10_000, edit rng)
+  spots = trial.random_spots(clay, 10_000, edit rng).filter(spot => not trial.is_open(clay, spot))
   ways_out = parallel.map(
     spots,
     spot => directions.map(direction => not trial.digs_in(clay, spot, direction)),
@@ -68,6 +84,9 @@ fn main() -> u8 {
     really_releases("turned cup", turned_cup),
     really_releases("bored bead", bored_bead),
     really_releases("waisted vase", waisted_vase),
+    really_releases("tumbler", tumbler),
+    really_releases("basket", basket),
+    really_releases("ball on a stub", ball_on_a_stub),
   ]
   if outcomes.has(false) { 1 } else { 0 }
 }

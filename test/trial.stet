@@ -16,6 +16,11 @@ pub fn digs_in(clay: Clay, spot: Vec3, direction: Vec3) -> Bool {
   comes_within(clay, -allowance(clay), spot, direction)
 }
 
+// Whether the spot lies in a pouring opening, with a path out that way.
+pub fn is_open(clay: Clay, spot: Vec3) -> Bool {
+  clay.way_out(spot) is some(way) and not digs_in(clay, spot, way)
+}
+
 // Whether the path rises steadily off the surface, and then never comes back near it.
 pub fn is_wide_open(clay: Clay, spot: Vec3, direction: Vec3) -> Bool {
   margin = allowance(clay)
