@@ -22,6 +22,10 @@ pub spec fn is_true_fate(solid: Solid, pieces: [Pull], spot: Spot, fate: Fate) -
   }
 }
 
+spec fn is_stuck(solid: Solid, pieces: [Pull], spot: Spot) -> Bool {
+  every pull in pieces { not frees(solid, pull, spot) }
+}
+
 pub spec fn alone_frees(solid: Solid, pieces: [Pull], at: Int, spot: Spot) -> Bool {
   every other, pull in pieces { frees(solid, pull, spot) == (other == at) }
 }
@@ -71,11 +75,26 @@ pub fn plan(solid: Solid, samples: [Sample], max_pieces: Size) -> Mold {
   claim identical(result.solid, solid) and identical(result.samples[..], samples)
   claim result.keeps_to(max_pieces)
 
-  molded = samples.filter(sample => not is_open(solid, sample.spot))
-  chosen = cast_rays(solid, molded).choose(pulls.opposite_pairs(), max_pieces)
-  pieces = chosen.map(at => candidates[at])
+  pieces =
+    choose_pieces(solid, samples.filter(sample => not is_open(solid, sample.spot)), max_pieces)
   fates = parallel.map(samples, sample => fate_of(solid, pieces, sample.spot))
   Mold { solid, samples, pieces, fates }
+}
+
+fn choose_pieces(solid: Solid, molded: [Sample], max_pieces: Size) -> List<Pull> {
+  claim result.size <= max_pieces
+  claim every at in 0..result.size {
+    any sample in molded { alone_frees(solid, result, at, sample.spot) }
+  }
+
+  claim every sample in molded {
+    if result.size < max_pieces and is_stuck(solid, result, sample.spot) {
+      is_stuck(solid, candidates, sample.spot)
+    }
+  }
+
+  chosen = cast_rays(solid, molded).choose(pulls.opposite_pairs(), max_pieces)
+  chosen.map(at => candidates[at])
 }
 
 fn cast_rays(solid: Solid, samples: [Sample]) -> Reach {
