@@ -34,10 +34,17 @@ These are the program's own:
 - A piece that later ones make useless is dropped. So picking goes on to 8 pieces, and the last choice that fitted the limit is kept.
 - A spot that several pieces free goes to the first of them, even if a later one would give it more draft. Two opposite pieces share such spots by which way they face, and split a flat face at the model's middle.
 - A wall that's exactly parallel to its pull is clear, and barely sloped. Barely sloped walls don't change the verdict.
-- If every sample is freed but a view shows a trapped spot, that spot becomes a sample and the mold is planned again, up to four times. If one still shows, the mold is said to lock.
+- If every sample is open or freed but a view shows a trapped spot, that spot becomes a sample and the mold is planned again, up to four times. If one still shows, the mold is said to lock.
 - The report lists every undercut that has a sample, largest first, and the picture numbers the first six.
 - Any level face of a turned cut can be a mouth, including a ring's, and one that a later cut uncovers. So is one under a skin that the cut's own blend wears through.
 - A shape over a mouth is looked for along 4,000 lines. If they all miss it, it stays whole, but later shapes get no fillet on its part that's over the mouth.
+- An opening's limits include what's exactly on them. Its lengths are judged to 1/256,000 of the model's size, and its 45° to a hundredth of a degree.
+- The very edge of a mouth has no one facing. Where the wall flares by over 45°, a spot on that edge may count as the mouth's, or a slanted pull would leave it trapped.
+- Clay that a blend swells past an opening's radius is outside it, and is molded.
+- A covered spot counts both in its opening's "Covered" and in its piece's areas, or its undercut's.
+- A model with no surface is refused for that, before any opening is.
+- The legend has its "Pouring opening" row only if the model has a `pour`.
+- Blends also ignore a level face of no thickness between two rings of one profile, or between a ring and its core. A profile's ends make a ring only if their heights are exactly equal.
 - Each view is scaled to fill its own frame.
 - A model is refused if it has a length over 100,000 mm, a shape with a radius under 0.01 mm, a shape that's thinner than a thousandth of the whole, or no surface that the samples find. A turned profile is judged by its wall, and not by its width. A thin fin on a thicker shape, or a sliver that a cut leaves, isn't refused.
 - A description's lines may end in LF, CR LF, CR, or Unicode's line or paragraph separator.

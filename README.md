@@ -1,6 +1,6 @@
 # Will the Mold Release
 
-Plans a plaster mold for a pottery model. It casts rays from all over the surface along 258 pulling directions, and greedily picks a few that free the most. It prints a report, and draws six views in one SVG file: a color for each piece, lines where pieces meet, hatching on barely sloped walls, and red on what's trapped. Trapped areas that are out of sight show through as red dots.
+Plans a plaster mold for a pottery model. It casts rays from all over the surface along 258 pulling directions, and greedily picks a few that free the most. It prints a report, and draws six views in one SVG file: a color for each piece, lines where pieces meet, hatching on barely sloped walls, dark ripples on a pouring opening, and red on what's trapped. Trapped areas that are out of sight show through as red dots.
 
     stet build
     tmp/main models/mug.txt tmp/mug.svg
@@ -14,7 +14,7 @@ B      to the back    19,220 mm²      9,407 mm²       3,467 mm²
 C      straight down   2,155 mm²      2,155 mm²           0 mm²
 ```
 
-**"Releases" only means that the model is out of each piece's way.** It doesn't say that the pieces clear each other, in what order they come off, or that each is one lump of plaster. Check those yourself, and plan the pouring hole.
+**"Releases" only means that the model is out of each piece's way.** It doesn't say that the pieces clear each other, in what order they come off, or that each is one lump of plaster. Check those yourself.
 
 models/teapot.txt needs four pieces, and models/hen.txt locks. Each takes 5 to 25 seconds on four cores. Large flat faces and narrow gaps are slower, and `--detail 30` gives a quick look.
 
@@ -45,6 +45,7 @@ cut sphere 48,0,97,6
 | `turn RADIUS,HEIGHT RADIUS,HEIGHT ...` | A profile spun around the z axis, with both its ends joined level to the axis. `turn at X,Y,Z ...` moves it |
 | `cut` before a shape | Removes it from the clay of the lines above |
 | `blend WIDTH` | Smooths the joins of the shapes below, over about that width. It starts at 0 |
+| `pour up RADIUS,HEIGHT` or `pour down RADIUS,HEIGHT` | A pouring opening: a level circle around the z axis, facing that way. `pour up at X,Y,Z ...` moves it |
 
 A `~` before a point of a tube or a profile rounds that corner. It's refused on the first or last point, since an end has no corner. To round a base, start on the axis, as in `turn 0,0 ~30,0 30,50`. `#` starts a comment.
 
@@ -60,22 +61,56 @@ A profile whose ends are at the same height is a ring, as in `turn 14,14 16,8 28
 
 A blend adds clay at a seam, even one that was already smooth, and whether the shapes meet flush or overlap. So `turn 20,0 32,48`, `blend 8`, `turn 30,40 40,80` has a bead around it, and needs side pulls. For a smooth wall, join the shapes with `blend 0`, or write them as a single profile.
 
+## Pouring openings
+
+Without a `pour`, a pot's mouth is planned as plaster. Name the mouth by its own rim point, and a tumbler drops out of a one-piece mold:
+
+```
+turn 28,0 40,110
+pour up 40,110
+```
+
+```
+The mold releases in 1 piece.
+
+Piece  Pull                Takes  Only it frees  Under 2° draft
+A      straight down  26,103 mm²     26,103 mm²           0 mm²
+
+Opening  Faces       Open  Covered
+line 2   up     5,031 mm²    0 mm²
+```
+
+A spot lies in an opening if it's within RADIUS of its axis, is within 2 mm of its height, and faces within 45° of its way. It counts for the first such opening. It's **open** if its path straight that way is clear, and then no plaster touches it, though its clay still blocks other paths. Otherwise it's **covered**, as under a basket's handle, and is molded like any other spot.
+
+An opening adds and removes no clay. So to pour a round form, turn a flat-topped stub onto it, and name the stub's rim. Start the stub inside the form, and end it more than any blend's width outside, so that its top stays level:
+
+```
+sphere 0,0,0,30
+turn 10,25 12,42
+pour up 12,42
+```
+
+There may be several openings, on any lines. One is refused if it faces the other way from an earlier one, since the slip would run out, or if it has no open sample of its own. For that, check its height, or try more `--detail`.
+
+**Nothing checks whether slip fills or drains every part.** Look yourself for places where air would be caught, or slip would pool.
+
 ## What's proved, and what's only tested
 
 ### Proved
-Here "clear" and "frees" mean that the ray caster says so. The proofs don't show that a run finishes, or that it never panics.
+Here "clear" and "frees" mean that the ray caster says so, and a spot "lies in an opening" if the program's test of its place and facing says so. The proofs don't show that a run finishes, or that it never panics.
 
 Of every mold, including one that was planned again:
 - A sample goes to a piece only if its path along that piece's pull is clear.
-- Every sample has exactly one piece or is trapped, and it's trapped only if no piece has a clear path from it.
-- Every piece frees a sample that no other piece can.
+- Every sample is exactly one of these: open, taken by one piece, or trapped. It's trapped only if no piece has a clear path from it.
+- A sample is open just if it lies in one of the model's openings, and its path out that way is clear.
+- Every piece frees a sample that isn't open, and that no other piece can free.
 
 Of every run that gives a verdict:
-- The mold is of the model that was parsed from MODEL. It has at least one sample, and keeps all that were first spread at that `--detail`.
+- The mold is of the model that was parsed from MODEL. It has at least one sample, and keeps all that were first spread at that `--detail`. Among those, each opening has an open sample of its own.
 - It has no more pieces than `--pieces`. If it has fewer, none of the candidate pulls frees any trapped sample.
-- It has a view from each of the six viewpoints, over 60 pixels wide. Each spot that a pixel's ray meets goes to a piece of that mold which frees it, or is trapped if none does.
-- The findings, from which the tables and the legend are written, list that mold's pulls in order. They have an undercut exactly when a sample is trapped.
-- If every sample and every spot in those views is freed by some piece, the report begins "The mold releases" and the exit code is 0. Otherwise it begins "The mold locks" and the code is 1.
+- It has a view from each of the six viewpoints, over 60 pixels wide. Each spot that a pixel's ray meets is open by the same rule as a sample, or else goes to a piece of that mold which frees it, or is trapped if none does.
+- The findings, from which the tables and the legend are written, list that mold's pulls and openings in order. They have an undercut exactly when a sample is trapped.
+- If every sample and every spot in those views is open or is freed by some piece, the report begins "The mold releases" and the exit code is 0. Otherwise it begins "The mold locks" and the code is 1.
 - The printed report and the file saved as PICTURE are both made from that mold, those views and those findings.
 
 Of every run:
@@ -88,12 +123,15 @@ test/reference.stet is a slow, plain model of the clay, with exact curves. It sh
 |-|-|
 | Reading a description into clay | The reference, on generated spheres, tubes, profiles, cuts and blends |
 | That a blend adds no clay across an open mouth, and that the cut removes nothing more | The reference, given cuts that run well past the mouth, on generated recesses. Also a lid that was worked out by hand, and six whole reports |
+| That a blend ignores the face that joins a ring to the axis | The reference, on one ring written in seven ways, cut and added, and on generated recesses |
+| Reading `pour` lines, and which spots lie in an opening | The reference, on generated models, examples at each limit, and five whole reports |
+| That a mouth leaves no sliver at its rim | Rays aimed at the very edge of generated cups and dishes, and a tumbler at ten details |
 | The model's size, which sets how fine the checks are | The reference, and balls and domes of known sizes |
 | The ray caster, and whole plans | The reference, exact geometry for spheres, and for rays a walk in tiny steps and walls down to 0.001 mm |
 | That the picks are greedy, and that a higher limit finds nothing better that fits a lower one | The textbook greedy, and each other, on generated tables of rays |
-| That a mold which "releases" really does | The reference, by following the report's words from thousands of random spots on each of six pots |
+| That a mold which "releases" really does | The reference, by following the report's words from thousands of random spots on each of nine pots, three of them with an opening |
 | A pull's words | The direction that they lead to, for every pull |
-| Aiming the views, and drawing them | A bead with a pit and a bubble, whose SVG is read back to see where its colors, hatching, dividing line, red, dots, numbers and compass needles lie |
+| Aiming the views, and drawing them | A bead with a pit and a bubble, whose SVG is read back to see where its colors, hatching, dividing line, red, dots, numbers and compass needles lie, and a jar for its opening |
 | Spreading the samples, the areas (which are estimates), the draft, and grouping undercuts | Shapes that were worked out by hand |
 | The options, the refusals, the legend and the rest of the report | Examples |
 
