@@ -39,7 +39,7 @@ These are the program's own:
 - Any level face of a turned cut can be a mouth, including a ring's, and one that a later cut uncovers. So is one under a skin that the cut's own blend wears through.
 - A shape over a mouth is looked for along 4,000 lines. If they all miss it, it stays whole, but later shapes get no fillet on its part that's over the mouth.
 - An opening's limits include what's exactly on them. Its lengths are judged to 1/256,000 of the model's size, and its 45° to a hundredth of a degree.
-- The very edge of a mouth has no one facing. Where the wall flares by over 45°, a spot on that edge may count as the mouth's, or a slanted pull would leave it trapped.
+- The very edge of a mouth that's named by its rim point has no one facing. Where the wall flares by over 45°, a spot on that edge may count as the mouth's, or a slanted pull would leave it trapped.
 - Clay that a blend swells past an opening's radius is outside it, and is molded.
 - A covered spot counts both in its opening's "Covered" and in its piece's areas, or its undercut's.
 - A model with no surface is refused for that, before any opening is.

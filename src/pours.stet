@@ -34,9 +34,14 @@ pub fn Pour.holds(self, solid: Solid, spot: Spot) -> Bool {
   if degrees <= max_degrees { return true }
 
   // On the very edge of a shallow dish, a normal is a mix of the mouth's and the wall's. If it
-  // leads behind the wall, the wall's piece may not free it, so it's taken for the mouth's.
+  // leads behind the wall, the wall's piece may not free it, so it's taken for the mouth's. The
+  // flattest dish that's allowed has such normals for 500 times the slack in from its rim.
+  is_on_rim = offset.z.abs() <= 4 * slack and offset.xy().length() >= @radius - 500 * slack
   beside_wall = spot.point - @way.direction() * (4 * slack)
-  degrees < 90 and rays.normal_at(solid, beside_wall) is some(wall) and wall.dot(spot.normal) < 0
+  is_on_rim
+    and degrees < 90
+    and rays.normal_at(solid, beside_wall) is some(wall)
+    and wall.dot(spot.normal) < 0
 }
 
 // No plaster touches an open spot.

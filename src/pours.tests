@@ -62,6 +62,15 @@ test "open spots agree with the reference, for a sketch" (
   }
 }
 
+test "a sharp spot that's away from the rim is judged by its own facing" {
+  clay =
+    "sphere 0,0,0,7\ncut sphere 0,0,0,1\nturn at 0,0,3 2,-9 ~8,3 ~4,-5 0,0\nblend 4\nsphere 4,7,3,1"
+  model = description.parse("{clay}\npour up at 0,1,2 8,0")
+  for sample in samples.spread(model, 10) {
+    if is_open(model, sample.spot) { expect sample.spot.normal.z > 0.707 }
+  }
+}
+
 type Width = Int where 1 <= it <= 200
 type Depth = Int where 3 <= it <= 200
 
