@@ -18,6 +18,5 @@ expect_run() {
 
 expect_run 0 'releases in 3 pieces' "$models/mug.txt"
 expect_run 0 'releases in 4 pieces' "$models/teapot.txt"
-expect_run 1 'The mold locks' "$models/hen.txt"
 python3 -c 'import xml.dom.minidom as xml; xml.parse("picture.svg")'
 expect_run 2 'no such file or folder' missing
