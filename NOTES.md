@@ -1,10 +1,10 @@
 # Notes
 
 ## Open questions
-None.
+- **Should one of my own pulls stay in the mold if it frees nothing that the other pieces can't?** `--pulls` is to start the mold from all of mine, but rule 3 forbids such a piece. For now rule 3 wins: that pull is left out, the pieces after it move up a letter, and standard error says so. It happens to a repeated pull, to `down` in `front,back,down` on a tumbler, and to a pull that an added piece makes useless. To keep them, rule 3 would have to cover only the pieces that the program picks.
 
 ## Rules that must always hold
-1. A spot goes to a piece only if its path along that piece's pull is clear.
+1. A spot goes to a piece only if its path along that piece's pull is clear, whether the program picked that pull or I named it.
 2. Every sample is exactly one of these: open, taken by one piece, or trapped.
 3. Every piece frees something that none of the others can.
 4. No sample is called trapped if one of my pieces frees it, or if I allowed another piece that would.
@@ -13,6 +13,7 @@ None.
 7. A cut removes no more clay than I described, so a real undercut is never opened up and called released.
 8. An opening never hides an undercut: a spot is open only if it lies in an opening that I described, and its path out that way is clear.
 9. No piece is proposed, and no mold is said to lock, for the sake of open surface.
+10. `--pulls` changes no report or picture unless I give it.
 
 ## Other rules
 The owner has settled these:
@@ -28,10 +29,15 @@ The owner has settled these:
 - The default is at most 4 pieces. So "trapped" means that none of the proposed pieces frees a spot, even if some other pull would.
 - A tiny undercut is worth a piece. The potter sees how little it frees, and can fill it in instead.
 - Whether the pieces clear each other, in what order they come off, and whether each is one lump of plaster are left to the potter.
+- The mold starts from the pulls in `--pulls`, in their order, even if others would do better. If something is still trapped and `--pieces` leaves room, the program adds its usual pulls after them, one at a time, by the most trapped area freed.
+- If `--pieces` is the number of my pulls, the verdict is on my mold alone.
 
 These are the program's own:
-- The greedy choice is run from nothing and from each pair of opposite pulls. The least trapped area wins, then the fewest pieces, and then the plainest directions. So a mold that locks may have odd, tilted pulls.
-- A piece that later ones make useless is dropped. So picking goes on to 8 pieces, and the last choice that fitted the limit is kept.
+- Without `--pulls`, the greedy choice is run from nothing and from each pair of opposite pulls. The least trapped area wins, then the fewest pieces, and then the plainest directions. So a mold that locks may have odd, tilted pulls.
+- A piece that later ones make useless is dropped. So picking goes on to 8 pieces, and the last choice that fitted the limit is kept. A pick past the limit never costs me one of my own pulls.
+- If any of several pieces could be dropped, an added one goes before one of mine, and a later one of mine before an earlier one.
+- If `--pieces` is the number of my pulls, nothing takes the place of one that's left out, even if that leaves no pieces. If it's higher, added pieces may fill the mold up to `--pieces`.
+- An entry of `--pulls` is in lower case, with no spaces and no `+`. Its numbers may have leading zeros, as in `030`. Only a number takes a tilt, so `front/20` is refused.
 - A spot that several pieces free goes to the first of them, even if a later one would give it more draft. Two opposite pieces share such spots by which way they face, and split a flat face at the model's middle.
 - A wall that's exactly parallel to its pull is clear, and barely sloped. Barely sloped walls don't change the verdict.
 - If every sample is open or freed but a view shows a trapped spot, that spot becomes a sample and the mold is planned again, up to four times. If one still shows, the mold is said to lock.
