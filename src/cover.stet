@@ -2,9 +2,10 @@
 // samples are positions in a table.
 import math
 
-// `frees[pull][sample]` says whether that sample's path along that pull is clear.
-pub data Reach { areas: List<F64>, frees: List<List<Bool>> }
-  where every row in frees { row.size == areas.size }
+// `frees[pull][sample]` says whether that sample's path along that pull is clear. The first
+// `named` pulls are the potter's own.
+pub data Reach { areas: List<F64>, frees: List<List<Bool>>, named: Size = 0 }
+  where named <= frees.size and every row in frees { row.size == areas.size }
 
 pub spec fn Reach.has_pulls(self, chosen: [Size]) -> Bool {
   every pull in chosen { pull < @frees.size }
@@ -61,6 +62,16 @@ pub fn Reach.choose(self, openings: [List<Size>], limit: Size) -> List<Size> {
   best
 }
 
+// Starts from the potter's own pulls, and tries no other opening.
+pub fn Reach.choose_after_named(self, limit: Size) -> List<Size> {
+  require @named <= limit
+  claim @has_pulls(result) and result.size <= limit
+  claim @needs_each(result)
+  claim result.size == limit or @frees_all_it_can(result)
+
+  @complete(List.filled_by(@named, pull => pull), limit)
+}
+
 // Picking goes on to this many pulls whatever the limit, which is the most that a potter can allow.
 const most_picks = 8
 
@@ -78,8 +89,12 @@ fn Reach.complete(self, opening: [Size], limit: Size) -> List<Size> {
     invariant if chosen.size <= limit { fitting == chosen } else { fitting.size == limit }
 
     next = @best_addition(chosen) else break
+    is_past_limit = chosen.size >= limit
     chosen.push(next)
     chosen = @without_spares(chosen)
+
+    // The potter's own pulls never make way for a pick that there was no room for.
+    if is_past_limit and fitting.any(pull => pull < @named and not chosen.has(pull)) { break }
     if chosen.size <= limit { fitting = chosen }
   }
 
@@ -97,12 +112,17 @@ fn Reach.without_spares(self, pulls: [Size]) -> List<Size> {
   chosen
 }
 
+// The potter's own pulls go only if no other can, and her last goes first.
 fn Reach.find_spare(self, chosen: [Size]) -> Size? {
   proved require @has_pulls(chosen)
   claim if result is some(at) { at < chosen.size } else { @needs_each(chosen) }
 
   for at in 0..chosen.size {
-    if @find_own_sample(chosen, at) is none { return at }
+    if chosen[at] >= @named and @find_own_sample(chosen, at) is none { return at }
+  }
+
+  for at in reverse 0..chosen.size {
+    if chosen[at] < @named and @find_own_sample(chosen, at) is none { return at }
   }
 
   none

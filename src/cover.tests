@@ -83,3 +83,72 @@ test "a choice that fits a limit is never missed under it" (
     expect reach.freed_count(reach.choose([[0, 1]], limit)) >= reach.freed_count(other)
   }
 }
+
+fn after_named(named: Size, rows: [Str], limit: Size) -> List<Size> {
+  Reach { ..reach_of(rows), named }.choose_after_named(limit)
+}
+
+test "named pulls come first, in their order, even if others would do better" {
+  rows = ["x.....", ".xx...", "..xxx.", "..xxxx", "xx....", "...xxx"]
+  expect after_named(2, rows, 2) == [0, 1]
+  expect after_named(2, rows, 4) == [0, 1, 3]
+}
+
+test "of named pulls that repeat each other, the earliest stay" {
+  expect after_named(3, ["x.", ".x", "x."], 3) == [0, 1]
+  expect after_named(3, ["x.", ".x", "xx"], 3) == [0, 1]
+}
+
+test "a named pull that frees nothing of its own is left out" {
+  expect after_named(1, ["..", "xx"], 2) == [1]
+  expect after_named(2, ["x.", "xx"], 2) == [1]
+  expect after_named(1, ["x.", "xx"], 2) == [1]
+}
+
+test "an added pull is dropped before a named one" {
+  // Once the last is picked, either of the first two could go, but not both.
+  rows = ["xx.....", "x.xxx..", "..xx.x.", ".x..x.x"]
+  expect after_named(1, rows, 4) == [0, 2, 3]
+}
+
+test "a pick past the limit may replace an added pull, but not a named one" {
+  expect after_named(1, ["......x", ".xxxx..", "xxx....", "...xxx."], 3) == [0, 2, 3]
+  expect after_named(1, [".xxxx.", "xxx...", "...xxx"], 2) == [0, 1]
+}
+
+// The ticket's words, with nothing ever dropped.
+fn textbook_after_named(rows: [List<Bool>], named: Size, limit: Size) -> List<Size> {
+  var chosen: List<Size> = List.filled_by(named, pull => pull)
+  while chosen.size < limit {
+    left = List
+      .filled_by(rows[0].size, sample => sample)
+      .filter(sample => not chosen.any(pull => rows[pull][sample]))
+    gains = rows.map(row => left.count(sample => row[sample]))
+    best = gains.find_min_by(gain => -gain) else panic("there are rows")
+    if gains[best] == 0 { break }
+    chosen.push(best)
+  }
+
+  chosen
+}
+
+test "picks after named pulls are the textbook's, unless one is useless" (seed: Int, limit: Limit) {
+  var rng = random.new(seed)
+  for named in 1..=limit {
+    rows = List.filled_by(10, _ => List.filled_by(16, _ => rng.below(5) < 2))
+    reach = Reach { areas: List.filled(16, 1.0), frees: rows, named }
+    (chosen, textbook) = (reach.choose_after_named(limit), textbook_after_named(rows, named, limit))
+    expect reach.freed_count(chosen) >= reach.freed_count(textbook)
+    (own, added) = (chosen.filter(pull => pull < named), chosen.filter(pull => pull >= named))
+    expect chosen == own.sorted() + added
+
+    is_each_needed = textbook.all(pull => {
+      reach.freed_count(textbook.filter(other => other != pull)) < reach.freed_count(textbook)
+    })
+
+    if is_each_needed {
+      expect own.size == named
+      expect chosen == textbook or reach.freed_count(chosen) > reach.freed_count(textbook)
+    }
+  }
+}
