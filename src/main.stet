@@ -45,7 +45,7 @@ fn run(options: Options) -> Study {
   claim if succeeds {
     any io.read_text(path, _) returned text {
       path == options.model.path()
-        and result.is_of(description.parse(text), options.pieces, options.draft, options.detail)
+        and result.is_of(description.parse(text), options.pieces, options.draft, options.detail, [])
     }
   }
 

@@ -63,20 +63,28 @@ pub spec fn Mold.lets_go_of(self, spot: Spot) -> Bool {
 }
 
 // While there's room for another piece, a sample is trapped only if no candidate at all frees it.
-pub spec fn Mold.keeps_to(self, max_pieces: Size) -> Bool {
+// A potter who names as many pulls as she allows has left no room.
+pub spec fn Mold.keeps_to(self, max_pieces: Size, named: [Pull]) -> Bool {
   @pieces.size <= max_pieces and every at, sample in @samples {
-    if @pieces.size < max_pieces and @fates[at] is :trapped {
+    if @pieces.size < max_pieces and named.size < max_pieces and @fates[at] is :trapped {
       every pull in candidates { not frees(@solid, pull, sample.spot) }
     }
   }
 }
 
-pub fn plan(solid: Solid, samples: [Sample], max_pieces: Size) -> Mold {
+// `named` is the potter's own pulls, if she gave any.
+pub fn plan(solid: Solid, samples: [Sample], max_pieces: Size, named: [Pull] = []) -> Mold {
+  require named.size <= max_pieces
   claim identical(result.solid, solid) and identical(result.samples[..], samples)
-  claim result.keeps_to(max_pieces)
+  claim result.keeps_to(max_pieces, named)
 
-  pieces =
-    choose_pieces(solid, samples.filter(sample => not is_open(solid, sample.spot)), max_pieces)
+  molded = samples.filter(sample => not is_open(solid, sample.spot))
+  pieces = if named.is_empty() {
+    choose_pieces(solid, molded, max_pieces)
+  } else {
+    choose_pieces_after(solid, molded, max_pieces, named)
+  }
+
   fates = parallel.map(samples, sample => fate_of(solid, pieces, sample.spot))
   Mold { solid, samples, pieces, fates }
 }
@@ -93,13 +101,40 @@ fn choose_pieces(solid: Solid, molded: [Sample], max_pieces: Size) -> List<Pull>
     }
   }
 
-  chosen = cast_rays(solid, molded).choose(pulls.opposite_pairs(), max_pieces)
+  chosen = cast_rays(solid, molded, candidates).choose(pulls.opposite_pairs(), max_pieces)
   chosen.map(at => candidates[at])
 }
 
-fn cast_rays(solid: Solid, samples: [Sample]) -> Reach {
-  claim result.areas.size == samples.size and result.frees.size == candidates.size
-  claim every at, pull in candidates {
+fn choose_pieces_after(
+  solid: Solid,
+  molded: [Sample],
+  max_pieces: Size,
+  named: [Pull],
+) -> List<Pull> {
+  proved require named.size <= max_pieces
+  claim result.size <= max_pieces
+  claim every at in 0..result.size {
+    any sample in molded { alone_frees(solid, result, at, sample.spot) }
+  }
+
+  claim every sample in molded {
+    if result.size < max_pieces
+        and named.size < max_pieces
+        and is_stuck(solid, result, sample.spot) {
+      is_stuck(solid, candidates, sample.spot)
+    }
+  }
+
+  // With no room, the verdict is on her mold alone, even if one of her pulls is left out.
+  var tried = copy named
+  if named.size < max_pieces { tried.extend(candidates) }
+  reach = Reach { ..cast_rays(solid, molded, tried), named: named.size }
+  reach.choose_after_named(max_pieces).map(at => tried[at])
+}
+
+fn cast_rays(solid: Solid, samples: [Sample], tried: [Pull]) -> Reach {
+  claim result.areas.size == samples.size and result.frees.size == tried.size
+  claim every at, pull in tried {
     every index, sample in samples {
       result.can_free(at, index) == frees(solid, pull, sample.spot)
     }
@@ -107,7 +142,7 @@ fn cast_rays(solid: Solid, samples: [Sample]) -> Reach {
 
   Reach {
     areas: samples.map(sample => sample.area),
-    frees: parallel.map(candidates, pull => samples.map(sample => frees(solid, pull, sample.spot))),
+    frees: parallel.map(tried, pull => samples.map(sample => frees(solid, pull, sample.spot))),
   }
 }
 

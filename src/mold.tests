@@ -4,8 +4,8 @@ import ./description
 import ./fixtures { Sketch, hollow_ball, spool }
 import ./geometry { Vec3 }
 
-fn planned(model: Solid, max_pieces: Size = 4) -> Mold {
-  plan(model, samples.spread(model, 12), max_pieces)
+fn planned(model: Solid, max_pieces: Size = 4, named: [Pull] = []) -> Mold {
+  plan(model, samples.spread(model, 12), max_pieces, named)
 }
 
 fn Mold.pull_names(self) -> List<Text> { @pieces.map(pull => pull.describe()) }
@@ -63,9 +63,17 @@ test "a sealed hollow is trapped, and no piece is wasted on it" {
 type FewPieces = Int where 1 <= it <= 3
 
 test "fates agree with the reference, for a sketch" (sketch: Sketch, max_pieces: FewPieces) {
+  expect_true_fates(sketch, max_pieces, [])
+}
+
+test "named pulls are judged as strictly, for a sketch" (sketch: Sketch, named: [Pull; 3]) {
+  expect_true_fates(sketch, 3, named)
+}
+
+fn expect_true_fates(sketch: Sketch, max_pieces: Size, named: [Pull]) {
   (model, clay) = (description.parse(sketch.description()), Clay(sketch.description()))
   lean = clay.lean()
-  mold = plan(model, samples.spread(model, 3), max_pieces)
+  mold = plan(model, samples.spread(model, 3), max_pieces, named)
   for at, sample in mold.samples {
     directions = mold.pieces.map(pull => pull.direction())
     match mold.fates[at] {
@@ -157,4 +165,39 @@ test "an opening doesn't hide a sealed hollow that lies in it" {
 test "an open mouth's clay still blocks other paths" {
   mold = planned(description.parse("turn 20,0 10,20 20,40\npour up 20,40"), max_pieces: 1)
   expect mold.fates.has(:trapped)
+}
+
+fn level(bearings: [pulls.Bearing]) -> List<Pull> {
+  bearings.map(bearing => Pull { bearing, tilt: 0 })
+}
+
+test "named pulls needn't be candidates, and opposite ones share what they both free" {
+  named = level([181, 1])
+  mold = planned(spool(), 2, named)
+  expect mold.pieces == named and not mold.fates.has(:trapped)
+  for at, sample in mold.samples {
+    ahead = sample.spot.point.dot(named[0].direction())
+    if ahead > 0.01 { expect mold.fates[at] == :piece(0) }
+    if ahead < -0.01 { expect mold.fates[at] == :piece(1) }
+  }
+}
+
+test "pieces are added after the named ones, only for what's trapped and if there's room" {
+  goblet = description.parse("turn 12,5 12,0 20,0 20,8 8,15 20,30")
+  expect planned(goblet, 8, level([270, 90])).pull_names()
+    == ["to the left", "to the right", "straight down"]
+  expect planned(goblet, 2, level([270, 90])).pieces == level([270, 90])
+}
+
+test "nothing takes a useless pull's place, if the named pulls fill the limit" {
+  goblet = description.parse("turn 12,5 12,0 20,0 20,8 8,15 20,30")
+  mold = planned(goblet, 3, level([0, 180, 0]))
+  expect mold.pieces == level([0, 180]) and mold.fates.has(:trapped)
+}
+
+// The first pick is a tilted one, which frees the most. The last makes it useless.
+test "added pieces may take a useless pull's place, if the limit is higher" {
+  goblet = description.parse("turn 12,5 12,0 20,0 20,8 8,15 20,30")
+  expect planned(goblet, 3, level([0, 0])).pull_names()
+    == ["to the front", "straight down", "to the back"]
 }

@@ -50,22 +50,30 @@ pub spec fn Study.is_of(
   max_pieces: Size,
   min_draft: MinDraft,
   detail: Detail,
+  named: [Pull],
 ) -> Bool {
   grid = samples.spread(model, detail)
   identical(@mold.solid, model)
-    and @mold.keeps_to(max_pieces)
+    and @mold.keeps_to(max_pieces, named)
     and identical(@findings.min_draft, min_draft)
     and identical(@mold.samples.first_items(grid.size), grid[..])
     and can_pour(model, grid)
 }
 
 // Returns none if the samples find no surface, which would otherwise count as releasing.
-pub fn examine(model: Solid, max_pieces: Size, min_draft: MinDraft, detail: Detail) -> Study? {
+pub fn examine(
+  model: Solid,
+  max_pieces: Size,
+  min_draft: MinDraft,
+  detail: Detail,
+  named: [Pull] = [],
+) -> Study? {
+  require named.size <= max_pieces
   spec grid = samples.spread(model, detail)
   claim fails == (not grid.is_empty() and not can_pour(model, grid))
   claim if succeeds { (result is none) == grid.is_empty() }
   claim if succeeds and result is some(studied) {
-    studied.is_of(model, max_pieces, min_draft, detail)
+    studied.is_of(model, max_pieces, min_draft, detail, named)
   }
 
   var surface = samples.spread(model, detail)
@@ -76,13 +84,13 @@ pub fn examine(model: Solid, max_pieces: Size, min_draft: MinDraft, detail: Deta
     }
   }
 
-  var studied = Study(mold.plan(model, surface, max_pieces), min_draft, detail)
+  var studied = Study(mold.plan(model, surface, max_pieces, named), min_draft, detail)
 
   // A plan may only seem to work because its undercut fell between samples. Sample that too.
   for _ in 0..max_replans {
     if studied.verdict() != :locks_between_samples { break }
     for view in studied.views { surface.append(view.trapped_samples()) }
-    studied = Study(mold.plan(model, surface, max_pieces), min_draft, detail)
+    studied = Study(mold.plan(model, surface, max_pieces, named), min_draft, detail)
   }
 
   studied

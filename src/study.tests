@@ -31,3 +31,14 @@ test "open surface that only the views show takes no piece, and doesn't lock the
   expect not on_mouth.is_empty()
   expect on_mouth.all(pixel => pixel.fate == :open and not pixel.is_barely_sloped)
 }
+
+test "planning again keeps the named pulls, and one that's only needed between the samples" {
+  model = description.parse(dimpled_ball)
+  named: List<Pull> = [pulls.candidates[1], pulls.candidates[0], Pull { bearing: 41, tilt: 6 }]
+  expect mold.plan(model, samples.spread(model, 3), 3, named).pieces == named[..2]
+  studied = examine(model, 3, 2, 3, named) else panic("it has a surface")
+  expect studied.verdict() == :releases and studied.mold.pieces == named
+
+  without = examine(model, 2, 2, 3, named[..2]) else panic("it has a surface")
+  expect without.verdict() == :locks and without.mold.pieces == named[..2]
+}
