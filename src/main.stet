@@ -6,6 +6,7 @@ import io
 import system
 import ./description
 import ./findings { MinDraft }
+import ./pulls { Pull }
 import ./report
 import ./samples { Detail }
 import ./sheet
@@ -19,16 +20,37 @@ data Options {
   model: cli.File,         // the model's description
   picture: cli.File,       // the SVG file to write
   pieces: PieceCount = 4,  // the most pieces that the mold may have
+  pulls: cli.AnyText?,     // start from these pulls, as in front,back,down or 37/20,217/-20
   draft: MinDraft = 2,     // mark walls that slope by fewer degrees than this
   detail: Detail = 80,     // samples across the model's longest side
 }
 
-Options is cli.Cli { model as "MODEL", picture as "PICTURE" }
+Options is cli.Cli {
+  model as "MODEL", picture as "PICTURE", pulls as "--pulls LIST"
+}
 
 data Failure { exit_code: u8, message: Text }
 
 fn bad_input(message: Str) -> Failure { Failure { exit_code: 2, message } }
 fn lost_output(message: Str) -> Failure { Failure { exit_code: 3, message } }
+
+const pull_forms = "front, right, back, left, up, down, or a bearing from 0 to 359, which may be "
+  + "followed by / and a tilt from -89 to 89"
+
+fn named_pulls(options: Options) -> List<Pull> {
+  claim if succeeds { result.size <= options.pieces }
+
+  list = options.pulls?.text() else return []
+  named = list.split(',').map(entry => {
+    pulls.parse(entry) else fail bad_input("--pulls has \"{entry}\", but expected {pull_forms}")
+  })
+
+  if named.size > options.pieces {
+    fail bad_input("--pulls has {named.size} entries, but --pieces allows only {options.pieces}")
+  }
+
+  named
+}
 
 fn read_model(options: Options) -> Solid {
   text = io.read_text(options.model.path()) catch e { fail bad_input("{e}") }
@@ -45,7 +67,13 @@ fn run(options: Options) -> Study {
   claim if succeeds {
     any io.read_text(path, _) returned text {
       path == options.model.path()
-        and result.is_of(description.parse(text), options.pieces, options.draft, options.detail, [])
+        and result.is_of(
+          description.parse(text),
+          options.pieces,
+          options.draft,
+          options.detail,
+          named_pulls(options),
+        )
     }
   }
 
@@ -61,8 +89,11 @@ fn run(options: Options) -> Study {
   claim never uses files except [files.read, io.save]
   claim before io.save(path, _, _) { io.is_same_file(options.model.path(), path) returned false }
 
+  named = named_pulls(options)
   model = read_model(options)
-  examined = study.examine(model, options.pieces, options.draft, options.detail) catch mistake {
+  examined = study.examine(
+    model, options.pieces, options.draft, options.detail, named,
+  ) catch mistake {
     fail bad_input(mistake.message())
   }
 

@@ -124,3 +124,45 @@ test "the picture replaces another file, but not the model under another name" w
     expect read_file("goblet") is some(picture) and picture.starts_with("<svg")
   })
 }
+
+test "a bad entry of --pulls is quoted, with no report and no picture" with scenarios {
+  with_tool(() => {
+    for (list, entry) in [
+      ("front,180/90", "180/90"),
+      ("", ""),
+      ("front,", ""),
+      ("front,,back", ""),
+      ("360", "360"),
+      ("-30,150", "-30"),
+      ("-x", "-x"),
+      ("up,sideways", "sideways"),
+    ] {
+      expect run_command("ball out --pulls={list}")
+        == refusal("--pulls has \"{entry}\", but expected {pull_forms}")
+    }
+
+    expect read_file("out") is none
+  })
+}
+
+test "more pulls than --pieces allows are refused, with no report and no picture" with scenarios {
+  with_tool(() => {
+    expect run_command("ball out --pulls front,back,down --pieces 2")
+      == refusal("--pulls has 3 entries, but --pieces allows only 2")
+    expect run_command("ball out --pulls 0,72,144,216,288")
+      == refusal("--pulls has 5 entries, but --pieces allows only 4")
+    expect read_file("out") is none
+  })
+}
+
+test "the picture gives named pulls in the usual words" with scenarios {
+  with_tool(() => {
+    expect run_command("ball out --detail 3 --pulls 217/-20,37/20 --pieces 2").exit_code == 0
+    picture = read_file("out") else panic("it was saved")
+    legend = picture.split_text("Pulls ").list()[1..].map(rest => "{rest.cut(':').0}")
+    expect legend == [
+      "to the back, 37° toward the left, 20° down",
+      "to the front, 37° toward the right, 20° up",
+    ]
+  })
+}

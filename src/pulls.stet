@@ -14,6 +14,7 @@ pub fn Pull.direction(self) -> Vec3 {
 
 pub fn Pull.opposite(self) -> Pull { Pull { bearing: (@bearing + 180) % 360, tilt: -@tilt } }
 
+const straight_up = Pull { bearing: 0, tilt: 90 }
 const sides: [Str; 4] = ["front", "right", "back", "left"]
 
 pub fn Pull.describe(self) -> Text {
@@ -26,15 +27,25 @@ pub fn Pull.describe(self) -> Text {
   text
 }
 
+// Reads one entry of --pulls, such as "front", "30" or "217/-20".
+pub fn parse(entry: Str) -> Pull? {
+  if sides.find(entry) is some(side) { return Pull { bearing: 90 * side, tilt: 0 } }
+  if entry == "up" { return straight_up }
+  if entry == "down" { return straight_up.opposite() }
+
+  (around, slope) = entry.cut('/')
+  bearing = try Bearing.of(try around.parse_digits(10))
+  upward = slope else "0"
+  degrees = try upward.trim_prefix("-").parse_digits(10)
+  if degrees > 89 { return none }
+  Pull { bearing, tilt: if upward.starts_with("-") { -degrees } else { degrees } }
+}
+
 // Each pull is followed by its opposite. The easiest to mark out come first, since they win ties.
 pub const candidates: List<Pull> = one_of_each_pair().flat_map(pull => [pull, pull.opposite()])
 
 fn one_of_each_pair() -> List<Pull> {
-  var pulls: List<Pull> = [
-    Pull { bearing: 0, tilt: 90 },
-    Pull { bearing: 0, tilt: 0 },
-    Pull { bearing: 90, tilt: 0 },
-  ]
+  var pulls: List<Pull> = [straight_up, Pull { bearing: 0, tilt: 0 }, Pull { bearing: 90, tilt: 0 }]
 
   // Most molds part on an upright plane, so level pulls are the closest together.
   for bearing in 0..180 by 5 { _ = pulls.push_unique(Pull { bearing, tilt: 0 }) }

@@ -37,3 +37,32 @@ test "the candidates come in opposite pairs" {
 test "every direction is within 11 degrees of a candidate" (place: Place) {
   expect candidates.any(pull => pull.direction().dot(place.direction()) > 11.0.to_radians().cos())
 }
+
+test "each word names its own way, and up and down are opposites" {
+  expect ["up", "down", "front", "back", "right", "left"].filter_map(parse) == candidates[..6]
+  expect parse("down")?.opposite() == parse("up")
+}
+
+test "a bearing and a tilt are read just if both are in range" {
+  for bearing in -2..=362 {
+    is_bearing = 0 <= bearing <= 359
+    expect parse("{bearing}").map(pull => (Int(pull.bearing), Int(pull.tilt)))
+      == if is_bearing { some((bearing, 0)) } else { none }
+    for tilt in -92..=92 {
+      expect parse("{bearing}/{tilt}").map(pull => (Int(pull.bearing), Int(pull.tilt)))
+        == if is_bearing and -89 <= tilt <= 89 { some((bearing, tilt)) } else { none }
+    }
+  }
+
+  expect parse("030/-05") == Pull { bearing: 30, tilt: -5 }
+}
+
+test "a malformed entry isn't read" {
+  for entry in [
+    "", "/", "30/", "/20", "30/-", "30/--5", "30/20/10", "30.5", "30/2.5", "+30", "30/+20", "-0",
+    "30°", " 30", "front ", "Front", "top", "front/20", "up/0", "1e2", "99999999999999999999",
+    "0/-9223372036854775808",
+  ] {
+    expect parse(entry) is none
+  }
+}
