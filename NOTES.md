@@ -1,7 +1,7 @@
 # Notes
 
 ## Open questions
-- **Should one of my own pulls stay in the mold if it frees nothing that the other pieces can't?** `--pulls` is to start the mold from all of mine, but rule 3 forbids such a piece. For now rule 3 wins: that pull is left out, the pieces after it move up a letter, and standard error says so. It happens to a repeated pull, to `down` in `front,back,down` on a tumbler, and to a pull that an added piece makes useless. To keep them, rule 3 would have to cover only the pieces that the program picks.
+- **Should one of my own pulls stay in the mold if it frees nothing that the other pieces can't?** `--pulls` is to start the mold from all of mine, but rule 3 forbids such a piece. For now rule 3 wins: that pull is left out, the pieces after it move up a letter, and standard error says so. It happens to a repeated pull, and to `down` in `front,back,down` on a tumbler. Rule 3 also makes the program pass over the pull that frees the most, if adding it would make one of mine useless. To follow the ticket in both cases, rule 3 would have to cover only the pieces that the program picks.
 
 ## Rules that must always hold
 1. A spot goes to a piece only if its path along that piece's pull is clear, whether the program picked that pull or I named it.
@@ -35,6 +35,7 @@ The owner has settled these:
 These are the program's own:
 - Without `--pulls`, the greedy choice is run from nothing and from each pair of opposite pulls. The least trapped area wins, then the fewest pieces, and then the plainest directions. So a mold that locks may have odd, tilted pulls.
 - A piece that later ones make useless is dropped. So picking goes on to 8 pieces, and the last choice that fitted the limit is kept. A pick past the limit never costs me one of my own pulls.
+- A pull that would make one of mine useless is added only if there's room and no other frees anything that's trapped. Mine is then left out.
 - If any of several pieces could be dropped, an added one goes before one of mine, and a later one of mine before an earlier one.
 - If `--pieces` is the number of my pulls, nothing takes the place of one that's left out, even if that leaves no pieces. If it's higher, added pieces may fill the mold up to `--pieces`.
 - An entry of `--pulls` is in lower case, with no spaces and no `+`. Its numbers may have leading zeros, as in `030`. Only a number takes a tilt, so `front/20` is refused.

@@ -89,12 +89,11 @@ fn Reach.complete(self, opening: [Size], limit: Size) -> List<Size> {
     invariant if chosen.size <= limit { fitting == chosen } else { fitting.size == limit }
 
     next = @best_addition(chosen) else break
-    is_past_limit = chosen.size >= limit
+
+    // The potter's own pulls never make way for a pick that there's no room for.
+    if chosen.size >= limit and not @keeps_named(chosen, next) { break }
     chosen.push(next)
     chosen = @without_spares(chosen)
-
-    // The potter's own pulls never make way for a pick that there was no room for.
-    if is_past_limit and fitting.any(pull => pull < @named and not chosen.has(pull)) { break }
     if chosen.size <= limit { fitting = chosen }
   }
 
@@ -150,18 +149,31 @@ fn Reach.is_own_sample(self, chosen: [Size], at: Size, sample: Size) -> Bool {
   true
 }
 
+// Whether the potter's own pulls would all stay, if this one were added.
+fn Reach.keeps_named(self, chosen: [Size], next: Size) -> Bool {
+  proved require @has_pulls(chosen) and next < @frees.size
+
+  if not chosen.any(pull => pull < @named) { return true }
+  kept = @without_spares(chosen + [next])
+  chosen.all(pull => pull >= @named or kept.has(pull))
+}
+
+// A pull that would leave one of the potter's own with nothing to do is the last resort.
 fn Reach.best_addition(self, chosen: [Size]) -> Size? {
   proved require @has_pulls(chosen)
   claim if result is some(pull) { pull < @frees.size } else { @frees_all_it_can(chosen) }
 
   trapped = @trapped(chosen)
-  var best: Size? = none, best_gain = 0.0
+  var best: Size? = none, best_gain = 0.0, best_keeps = false
   for pull, row in @frees {
     if not trapped.any(sample => row[sample]) { continue }
     gain = math.sum_of(trapped, sample => if row[sample] { @areas[sample] } else { 0.0 })
-    if best is none or gain > best_gain {
+    if best_keeps and gain <= best_gain { continue }
+    keeps = @keeps_named(chosen, pull)
+    if best is none or (keeps, gain) > (best_keeps, best_gain) {
       best = pull
       best_gain = gain
+      best_keeps = keeps
     }
   }
 

@@ -105,6 +105,13 @@ test "a named pull that frees nothing of its own is left out" {
   expect after_named(1, ["x.", "xx"], 2) == [1]
 }
 
+test "a pick that would make a named pull useless is the last resort" {
+  expect after_named(1, ["x..", "xxx", ".xx"], 4) == [0, 2]
+  expect after_named(1, ["x..", "xxx", ".x.", "..x"], 4) == [0, 2, 3]
+  expect after_named(1, ["x..", "xxx", ".x."], 2) == [0, 2]
+  expect after_named(1, ["x..", "xxx", ".x."], 3) == [1]
+}
+
 test "an added pull is dropped before a named one" {
   // Once the last is picked, either of the first two could go, but not both.
   rows = ["xx.....", "x.xxx..", "..xx.x.", ".x..x.x"]
@@ -138,7 +145,7 @@ test "picks after named pulls are the textbook's, unless one is useless" (seed: 
     rows = List.filled_by(10, _ => List.filled_by(16, _ => rng.below(5) < 2))
     reach = Reach { areas: List.filled(16, 1.0), frees: rows, named }
     (chosen, textbook) = (reach.choose_after_named(limit), textbook_after_named(rows, named, limit))
-    expect reach.freed_count(chosen) >= reach.freed_count(textbook)
+    expect reach.freed_count(chosen) >= reach.freed_count(textbook[..named])
     (own, added) = (chosen.filter(pull => pull < named), chosen.filter(pull => pull >= named))
     expect chosen == own.sorted() + added
 

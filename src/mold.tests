@@ -201,3 +201,8 @@ test "added pieces may take a useless pull's place, if the limit is higher" {
   expect planned(goblet, 3, level([0, 0])).pull_names()
     == ["to the front", "straight down", "to the back"]
 }
+
+test "a tumbler keeps its named pull, though one piece would do" {
+  tumbler = description.parse("turn 28,0 40,110\npour up 40,110")
+  expect planned(tumbler, 4, level([0])).pull_names() == ["to the front", "to the back"]
+}
