@@ -103,6 +103,7 @@ fn run(options: Options) -> Study {
   picture = sheet.render(options.model.text(), studied)
   io.save(options.picture.path(), picture) catch e { fail lost_output("{e}") }
   io.write_stdout(report.full_text(studied)) catch e { fail lost_output("{e}") }
+  for note in report.left_out(named, studied.mold.pieces) { io.print_error("mold-release: {note}") }
   studied
 }
 

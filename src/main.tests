@@ -17,6 +17,7 @@ fn with_tool(scene: fn()) {
       ("leaky", "pour up 40,110\nturn 28,0 40,110\n\npour down 28,0\n"),
       ("twice", "turn 28,0 40,110\npour up 40,110\npour up 20,110\n"),
       ("sealed", "turn 28,0 40,110\ncut turn 20,50 20,60\npour up 20,50\n"),
+      ("dish", "turn 10,0 40,10\npour up 40,10\n"),
       ("air", "sphere 0,0,0,20\ncut sphere 0,0,0,30"),
     ],
     scene,
@@ -164,5 +165,29 @@ test "the picture gives named pulls in the usual words" with scenarios {
       "to the back, 37° toward the left, 20° down",
       "to the front, 37° toward the right, 20° up",
     ]
+  })
+}
+
+fn left_out_note(entry: Int, words: Str) -> Text {
+  reason = "since it frees nothing that the mold's pieces can't"
+  "mold-release: entry {entry} of --pulls ({words}) is left out, {reason}\n"
+}
+
+test "a named pull that frees nothing of its own is left out, with a note" with scenarios {
+  with_tool(() => {
+    alone = run_command("ball out --detail 3 --pulls front,back --pieces 2")
+    expect alone.exit_code == 0 and alone.stderr == ""
+    stderr = left_out_note(2, "to the front") + left_out_note(4, "straight up")
+    expect run_command("ball out --detail 3 --pulls front,0,back,up")
+      == CommandResult { ..alone, stderr }
+  })
+}
+
+test "a mold whose only pull frees nothing locks with no pieces" with scenarios {
+  with_tool(() => {
+    outcome = run_command("dish out --detail 3 --pulls up --pieces 1")
+    expect outcome.exit_code == 1 and outcome.stdout.starts_with("The mold locks: with 0 pieces")
+    expect outcome.stderr == left_out_note(1, "straight up")
+    expect read_file("out") is some(picture) and picture.contains("class='trapped'")
   })
 }

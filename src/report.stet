@@ -2,6 +2,7 @@
 import unicode
 import ./findings { Findings, Inlet }
 import ./geometry { Vec3 }
+import ./pulls { Pull }
 import ./study { Study }
 
 pub fn piece_name(piece: Int) -> Text { "{Char(u8(65 + piece))}" }
@@ -68,6 +69,18 @@ fn undercut_table(found: Findings) -> Text {
   }
 
   unicode.format_table(rows, [:left, :right])
+}
+
+// A line for each of the potter's own pulls that isn't a piece. Of two alike, the first is kept.
+pub fn left_out(named: [Pull], pieces: [Pull]) -> List<Text> {
+  var notes = List<Text>()
+  for at, pull in named {
+    if pieces.has(pull) and not named[..at].has(pull) { continue }
+    entry = "entry {at + 1} of --pulls ({pull.describe()})"
+    notes.push("{entry} is left out, since it frees nothing that the mold's pieces can't")
+  }
+
+  notes
 }
 
 // A tiny area can still lock a mold, so it's never rounded to nothing.
