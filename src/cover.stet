@@ -38,6 +38,12 @@ pub spec fn Reach.frees_all_it_can(self, chosen: [Size]) -> Bool {
   }
 }
 
+pub spec fn Reach.frees_as_much(self, chosen: [Size], others: [Size]) -> Bool {
+  every sample in 0..@areas.size {
+    if @leaves(chosen, sample) { @leaves(others, sample) }
+  }
+}
+
 // Picks greedily from nothing, and again after each opening, because the pull that frees the most
 // by itself often belongs to no good mold. An opening that's kept whole wins a tie, so that its
 // pulls come first.
@@ -68,9 +74,14 @@ pub fn Reach.choose_after_named(self, limit: Size) -> List<Size> {
   claim @has_pulls(result) and result.size <= limit
   claim @needs_each(result)
   claim result.size == limit or @frees_all_it_can(result)
+  spec own = @named_pulls()
+  claim @frees_as_much(result, own)
+  claim if @needs_each(own) and @frees_all_it_can(own) { result == own }
 
-  @complete(List.filled_by(@named, pull => pull), limit)
+  @complete(@named_pulls(), limit)
 }
+
+pub fn Reach.named_pulls(self) -> List<Size> { List.filled_by(@named, pull => pull) }
 
 // Picking goes on to this many pulls whatever the limit, which is the most that a potter can allow.
 const most_picks = 8
@@ -82,11 +93,15 @@ fn Reach.complete(self, opening: [Size], limit: Size) -> List<Size> {
   claim @has_pulls(result) and result.size <= limit
   claim @needs_each(result)
   claim result.size == limit or @frees_all_it_can(result)
+  claim @frees_as_much(result, opening)
+  claim if @needs_each(opening) and @frees_all_it_can(opening) { result == opening }
 
   var chosen = @without_spares(opening)
   var fitting = copy chosen
   while chosen.size < max(limit, most_picks) {
     invariant if chosen.size <= limit { fitting == chosen } else { fitting.size == limit }
+    invariant @frees_as_much(chosen, opening) and @frees_as_much(fitting, opening)
+    invariant if @needs_each(opening) and @frees_all_it_can(opening) { chosen == opening }
 
     next = @best_addition(chosen) else break
 
@@ -104,7 +119,8 @@ fn Reach.complete(self, opening: [Size], limit: Size) -> List<Size> {
 fn Reach.without_spares(self, pulls: [Size]) -> List<Size> {
   proved require @has_pulls(pulls)
   claim @has_pulls(result) and result.size <= pulls.size
-  claim @needs_each(result)
+  claim @needs_each(result) and @frees_as_much(result, pulls)
+  claim if @needs_each(pulls) { result == pulls }
 
   var chosen = copy pulls
   while @find_spare(chosen) is some(at) { _ = chosen.remove(at) }
@@ -115,6 +131,9 @@ fn Reach.without_spares(self, pulls: [Size]) -> List<Size> {
 fn Reach.find_spare(self, chosen: [Size]) -> Size? {
   proved require @has_pulls(chosen)
   claim if result is some(at) { at < chosen.size } else { @needs_each(chosen) }
+  claim if result is some(at) {
+    every sample in 0..@areas.size { not @alone_frees(chosen, at, sample) }
+  }
 
   for at in 0..chosen.size {
     if chosen[at] >= @named and @find_own_sample(chosen, at) is none { return at }
@@ -130,6 +149,9 @@ fn Reach.find_spare(self, chosen: [Size]) -> Size? {
 fn Reach.find_own_sample(self, chosen: [Size], at: Size) -> Size? {
   proved require @has_pulls(chosen)
   claim if result is some(sample) { sample < @areas.size and @alone_frees(chosen, at, sample) }
+  claim if result is none {
+    every sample in 0..@areas.size { not @alone_frees(chosen, at, sample) }
+  }
 
   for sample in 0..@areas.size {
     if @is_own_sample(chosen, at, sample) { return sample }
@@ -162,10 +184,13 @@ fn Reach.keeps_named(self, chosen: [Size], next: Size) -> Bool {
 fn Reach.best_addition(self, chosen: [Size]) -> Size? {
   proved require @has_pulls(chosen)
   claim if result is some(pull) { pull < @frees.size } else { @frees_all_it_can(chosen) }
+  claim if @frees_all_it_can(chosen) { result is none }
 
   trapped = @trapped(chosen)
   var best: Size? = none, best_gain = 0.0, best_keeps = false
   for pull, row in @frees {
+    invariant if best_keeps { best is not none }
+
     if not trapped.any(sample => row[sample]) { continue }
     gain = math.sum_of(trapped, sample => if row[sample] { @areas[sample] } else { 0.0 })
     if best_keeps and gain <= best_gain { continue }
@@ -184,6 +209,8 @@ fn Reach.trapped(self, chosen: [Size]) -> List<Size> {
   claim every sample in 0..@areas.size {
     if @leaves(chosen, sample) { result.has(sample) }
   }
+
+  claim every sample in result { sample < @areas.size and @leaves(chosen, sample) }
 
   var trapped = List<Size>()
   for sample in 0..@areas.size {

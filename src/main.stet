@@ -29,7 +29,8 @@ Options is cli.Cli {
   model as "MODEL", picture as "PICTURE", pulls as "--pulls LIST"
 }
 
-data Failure { exit_code: u8, message: Text }
+// The codes 0 and 1 are kept for verdicts.
+data Failure { exit_code: u8, message: Text } where exit_code >= 2
 
 fn bad_input(message: Str) -> Failure { Failure { exit_code: 2, message } }
 fn lost_output(message: Str) -> Failure { Failure { exit_code: 3, message } }

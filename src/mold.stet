@@ -30,6 +30,14 @@ pub spec fn alone_frees(solid: Solid, pieces: [Pull], at: Int, spot: Spot) -> Bo
   every other, pull in pieces { frees(solid, pull, spot) == (other == at) }
 }
 
+spec fn needs_each(solid: Solid, pieces: [Pull], samples: [Sample]) -> Bool {
+  every at in 0..pieces.size {
+    any sample in samples {
+      not is_open(solid, sample.spot) and alone_frees(solid, pieces, at, sample.spot)
+    }
+  }
+}
+
 pub type Mold {
   pub readonly solid: Solid,
   pub readonly samples: List<Sample>,
@@ -72,11 +80,23 @@ pub spec fn Mold.keeps_to(self, max_pieces: Size, named: [Pull]) -> Bool {
   }
 }
 
+// Nothing is trapped that one of the potter's own pulls frees, even one that was left out. If they
+// fill the limit, no other pull is used, and they're all there in order unless one is useless.
+pub spec fn Mold.honors(self, max_pieces: Size, named: [Pull]) -> Bool {
+  (every at, sample in @samples {
+    if @fates[at] is :trapped { is_stuck(@solid, named, sample.spot) }
+  })
+    and if named.size == max_pieces {
+      (every pull in @pieces { named.has(pull) })
+        and if needs_each(@solid, named, @samples) { @pieces == named }
+    }
+}
+
 // `named` is the potter's own pulls, if she gave any.
 pub fn plan(solid: Solid, samples: [Sample], max_pieces: Size, named: [Pull] = []) -> Mold {
   require named.size <= max_pieces
   claim identical(result.solid, solid) and identical(result.samples[..], samples)
-  claim result.keeps_to(max_pieces, named)
+  claim result.keeps_to(max_pieces, named) and result.honors(max_pieces, named)
 
   molded = samples.filter(sample => not is_open(solid, sample.spot))
   pieces = if named.is_empty() {
@@ -125,14 +145,83 @@ fn choose_pieces_after(
     }
   }
 
+  claim every sample in molded {
+    if is_stuck(solid, result, sample.spot) { is_stuck(solid, named, sample.spot) }
+  }
+
+  claim if named.size == max_pieces {
+    (every pull in result { named.has(pull) })
+      and if needs_each(solid, named, molded) { result == named }
+  }
+
   // With no room, the verdict is on her mold alone, even if one of her pulls is left out.
   var tried = copy named
   if named.size < max_pieces { tried.extend(candidates) }
-  reach = Reach { ..cast_rays(solid, molded, tried), named: named.size }
-  reach.choose_after_named(max_pieces).map(at => tried[at])
+  choose_from(solid, molded, max_pieces, tried, named.size)
 }
 
-fn cast_rays(solid: Solid, samples: [Sample], tried: [Pull]) -> Reach {
+// The first `named` of the pulls to try are the potter's own.
+fn choose_from(
+  solid: Solid,
+  molded: [Sample],
+  max_pieces: Size,
+  tried: [Pull],
+  named: Size,
+) -> List<Pull> {
+  proved require named <= max_pieces and named <= tried.size
+  claim result.size <= max_pieces
+  claim every at in 0..result.size {
+    any sample in molded { alone_frees(solid, result, at, sample.spot) }
+  }
+
+  claim every sample in molded {
+    if result.size < max_pieces and is_stuck(solid, result, sample.spot) {
+      is_stuck(solid, tried, sample.spot)
+    }
+  }
+
+  claim every sample in molded {
+    if is_stuck(solid, result, sample.spot) { is_stuck(solid, tried[..named], sample.spot) }
+  }
+
+  claim every pull in result { tried.has(pull) }
+  claim if named == tried.size and needs_each(solid, tried, molded) { result == tried }
+
+  reach = cast_rays(solid, molded, tried, named)
+  chosen = reach.choose_after_named(max_pieces)
+  pieces = chosen.map(at => tried[at])
+  spec own = reach.named_pulls()
+  prove own.size == named and every at in 0..named { own[at] == at }
+  prove every index, sample in molded {
+    reach.leaves(chosen, index) == is_stuck(solid, pieces, sample.spot)
+  }
+
+  prove every index, sample in molded {
+    if reach.leaves(own, index) { is_stuck(solid, tried[..named], sample.spot) }
+  }
+
+  prove every at in 0..chosen.size {
+    every index, sample in molded {
+      if reach.alone_frees(chosen, at, index) { alone_frees(solid, pieces, at, sample.spot) }
+    }
+  }
+
+  prove if named == tried.size {
+    every at in 0..named {
+      every index, sample in molded {
+        if alone_frees(solid, tried, at, sample.spot) { reach.alone_frees(own, at, index) }
+      }
+    }
+  }
+
+  prove if named == tried.size { reach.frees_all_it_can(own) }
+  prove if named == tried.size and needs_each(solid, tried, molded) { reach.needs_each(own) }
+  pieces
+}
+
+fn cast_rays(solid: Solid, samples: [Sample], tried: [Pull], named: Size = 0) -> Reach {
+  proved require named <= tried.size
+  claim result.named == named
   claim result.areas.size == samples.size and result.frees.size == tried.size
   claim every at, pull in tried {
     every index, sample in samples {
@@ -143,6 +232,7 @@ fn cast_rays(solid: Solid, samples: [Sample], tried: [Pull]) -> Reach {
   Reach {
     areas: samples.map(sample => sample.area),
     frees: parallel.map(tried, pull => samples.map(sample => frees(solid, pull, sample.spot))),
+    named,
   }
 }
 

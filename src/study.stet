@@ -55,6 +55,7 @@ pub spec fn Study.is_of(
   grid = samples.spread(model, detail)
   identical(@mold.solid, model)
     and @mold.keeps_to(max_pieces, named)
+    and @mold.honors(max_pieces, named)
     and identical(@findings.min_draft, min_draft)
     and identical(@mold.samples.first_items(grid.size), grid[..])
     and can_pour(model, grid)
