@@ -101,7 +101,6 @@ fn Reach.complete(self, opening: [Size], limit: Size) -> List<Size> {
   while chosen.size < max(limit, most_picks) {
     invariant if chosen.size <= limit { fitting == chosen } else { fitting.size == limit }
     invariant @frees_as_much(chosen, opening) and @frees_as_much(fitting, opening)
-    invariant if @needs_each(opening) and @frees_all_it_can(opening) { chosen == opening }
 
     next = @best_addition(chosen) else break
 

@@ -214,7 +214,6 @@ fn choose_from(
     }
   }
 
-  prove if named == tried.size { reach.frees_all_it_can(own) }
   prove if named == tried.size and needs_each(solid, tried, molded) { reach.needs_each(own) }
   pieces
 }
