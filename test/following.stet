@@ -8,15 +8,17 @@ import ./reference { Clay }
 import ./trial
 import ./words
 
-fn pulls_that_release(description: Str) -> List<Text> {
+fn pulls_that_release(description: Str, options: [Text]) -> List<Text> {
   io.save("model", description)
   program = Env.get("PROGRAM") else panic("stet test sets PROGRAM")
-  report = exec.output(exec.any_program(program, ["model", "picture.svg", "--detail", "40"]))
+  var args: List<Text> = ["model", "picture.svg", "--detail", "40"]
+  args.extend(options)
+  report = exec.output(exec.any_program(program, args))
   report.split_text("\n\n").list()[1].lines()[1..].map(row => row[1..].trim().cut_text("  ").0)
 }
 
-pub fn really_releases(name: Str, description: Str) -> Bool {
-  (clay, pulls) = (Clay(description), pulls_that_release(description))
+pub fn really_releases(name: Str, description: Str, options: [Text] = []) -> Bool {
+  (clay, pulls) = (Clay(description), pulls_that_release(description, options))
   directions = pulls.map(pull => words.direction(pull))
   var rng = random.new(1)
   spots = trial.random_spots(clay, 10_000, edit rng).filter(spot => not trial.is_open(clay, spot))
