@@ -9,7 +9,7 @@ Plans a plaster mold for a pottery model. It casts rays from all over the surfac
 The mold releases in 3 pieces.
 
 Piece  Pull                Takes  Only it frees  Under 2° draft
-A      to the front   19,189 mm²      9,379 mm²       3,478 mm²
+A      to the front   19,189 mm²      9,381 mm²       3,478 mm²
 B      to the back    19,220 mm²      9,407 mm²       3,467 mm²
 C      straight down   2,155 mm²      2,155 mm²           0 mm²
 ```
@@ -21,6 +21,7 @@ models/teapot.txt needs four pieces, and models/hen.txt locks. Each takes 5 to 2
 | Option | Default | Meaning |
 |-|-|-|
 | `--pieces N` | 4 | The most pieces that the mold may have, up to 8 |
+| `--pulls LIST` | none | Start the mold from these pulls of your own, as in `front,back,down` |
 | `--draft N` | 2 | Hatch walls that slope from their pull by fewer degrees than this |
 | `--detail N` | 80 | Samples across the model's longest side, up to 500. Time goes by its square, and 500 can take about 1 GB |
 
@@ -94,20 +95,49 @@ There may be several openings, on any lines. One is refused if it faces the othe
 
 **Nothing checks whether slip fills or drains every part.** Look yourself for places where air would be caught, or slip would pool.
 
+## Checking a mold of your own
+
+List your pulls in `--pulls`, and set `--pieces` to their number. The verdict is then on your mold alone:
+
+    tmp/main models/mug.txt tmp/mug.svg --pulls front,back --pieces 2
+
+```
+The mold locks: with 2 pieces, 2,155 mm² is trapped in 1 undercut.
+
+Piece  Pull               Takes  Only it frees  Under 2° draft
+A      to the front  19,189 mm²     15,585 mm²       3,478 mm²
+B      to the back   19,220 mm²     15,608 mm²       3,467 mm²
+
+Undercut       Area  Near x,y,z
+1         2,155 mm²  0,0,4
+```
+
+| Entry | Meaning |
+|-|-|
+| `front`, `right`, `back`, `left`, `up` or `down` | Straight that way |
+| `BEARING`, as in `30,150,270` | A level pull, in whole degrees from 0 to 359. 0 is the front, 90 the right, 180 the back and 270 the left |
+| `BEARING/TILT`, as in `37/20,217/-20` | That bearing, tilted by whole degrees from -89 to 89. Negative is down |
+
+Your pulls are pieces A, B and so on, in your order, even if others would do better. If something is still trapped and `--pieces` leaves room, the program adds pieces after yours, one at a time, by the most trapped area freed. So without `--pieces 2`, the mug gets a piece C that pulls straight down. An empty, malformed or out-of-range entry is refused, and so are more entries than `--pieces`.
+
+**Every piece still has to free something that the others can't.** A pull of yours that doesn't, such as a repeated one, is left out. A line on standard error says so, and the later pieces move up a letter. The program adds a piece that would make one of yours useless only as a last resort.
+
 ## What's proved, and what's only tested
 
 ### Proved
 Here "clear" and "frees" mean that the ray caster says so, and a spot "lies in an opening" if the program's test of its place and facing says so. The proofs don't show that a run finishes, or that it never panics.
 
 Of every mold, including one that was planned again:
-- A sample goes to a piece only if its path along that piece's pull is clear.
+- A sample goes to a piece only if its path along that piece's pull is clear, whether the pull is yours or the program's.
 - Every sample is exactly one of these: open, taken by one piece, or trapped. It's trapped only if no piece has a clear path from it.
 - A sample is open just if it lies in one of the model's openings, and its path out that way is clear.
 - Every piece frees a sample that isn't open, and that no other piece can free.
 
 Of every run that gives a verdict:
 - The mold is of the model that was parsed from MODEL. It has at least one sample, and keeps all that were first spread at that `--detail`. Among those, each opening has an open sample of its own.
-- It has no more pieces than `--pieces`. If it has fewer, none of the candidate pulls frees any trapped sample.
+- It has no more pieces than `--pieces`. If it has fewer, none of the candidate pulls frees any trapped sample, unless `--pieces` is the number of your own pulls.
+- None of the pulls that were read from `--pulls` frees a trapped sample, even one that was left out.
+- If `--pieces` is the number of those pulls, the mold has no other pull. If each of them also frees a sample that isn't open and that the rest don't, they're exactly its pieces, in your order. That they come first in other cases is only tested.
 - It has a view from each of the six viewpoints, over 60 pixels wide. Each spot that a pixel's ray meets is open by the same rule as a sample, or else goes to a piece of that mold which frees it, or is trapped if none does.
 - The findings, from which the tables and the legend are written, list that mold's pulls and openings in order. They have an undercut exactly when a sample is trapped.
 - If every sample and every spot in those views is open or is freed by some piece, the report begins "The mold releases" and the exit code is 0. Otherwise it begins "The mold locks" and the code is 1.
@@ -128,8 +158,10 @@ test/reference.stet is a slow, plain model of the clay, with exact curves. It sh
 | That a mouth leaves no sliver at its rim | Rays aimed at the very edge of generated cups and dishes, and a tumbler at ten details |
 | The model's size, which sets how fine the checks are | The reference, and balls and domes of known sizes |
 | The ray caster, and whole plans | The reference, exact geometry for spheres, and for rays a walk in tiny steps and walls down to 0.001 mm |
-| That the picks are greedy, and that a higher limit finds nothing better that fits a lower one | The textbook greedy, and each other, on generated tables of rays |
-| That a mold which "releases" really does | The reference, by following the report's words from thousands of random spots on each of nine pots, three of them with an opening |
+| That without `--pulls` the picks are greedy, and a higher limit finds nothing better that fits a lower one | The textbook greedy, and each other, on generated tables of rays |
+| Reading `--pulls` | Every bearing and tilt, in range and just outside it, and malformed entries |
+| That your pulls come first, what's added after them, and which are left out | The textbook greedy on generated tables of rays, examples, and six whole reports |
+| That a mold which "releases" really does | The reference, by following the report's words from thousands of random spots on each of twelve molds, four of them with an opening and three with named pulls |
 | A pull's words | The direction that they lead to, for every pull |
 | Aiming the views, and drawing them | A bead with a pit and a bubble, whose SVG is read back to see where its colors, hatching, dividing line, red, dots, numbers and compass needles lie, and a jar for its opening |
 | Spreading the samples, the areas (which are estimates), the draft, and grouping undercuts | Shapes that were worked out by hand |
