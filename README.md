@@ -125,19 +125,23 @@ Your pulls are pieces A, B and so on, in your order, even if others would do bet
 ## What's proved, and what's only tested
 
 ### Proved
+A mold is planned on samples, which are spots spread over the model's surface. If a view then shows a trapped spot between them, it may become a sample too, and the mold is planned again.
+
 Here "clear" and "frees" mean that the ray caster says so, and a spot "lies in an opening" if the program's test of its place and facing says so. The proofs don't show that a run finishes, or that it never panics.
 
-Of every mold, including one that was planned again:
+**Nothing is proved about how well the pulls are picked.** A mold that uses all of `--pieces` may lock, though other pulls would release it, even with fewer pieces.
+
+Of every mold:
 - A sample goes to a piece only if its path along that piece's pull is clear, whether the pull is yours or the program's.
 - Every sample is exactly one of these: open, taken by one piece, or trapped. It's trapped only if no piece has a clear path from it.
 - A sample is open just if it lies in one of the model's openings, and its path out that way is clear.
 - Every piece frees a sample that isn't open, and that no other piece can free.
 
 Of every run that gives a verdict:
-- The mold is of the model that was parsed from MODEL. It has at least one sample, and keeps all that were first spread at that `--detail`. Among those, each opening has an open sample of its own.
-- It has no more pieces than `--pieces`. If it has fewer, none of the candidate pulls frees any trapped sample, unless `--pieces` is the number of your own pulls.
+- The mold is of the model that was parsed from MODEL. It has at least one sample, and planning again never loses one. Each opening has an open sample of its own, among those that were first spread at that `--detail`.
+- It has no more pieces than `--pieces`. If it has fewer, none of the directions that the program tries by itself frees a trapped sample. The exception is when `--pieces` is the number of your own pulls, since it then tries no others.
 - None of the pulls that were read from `--pulls` frees a trapped sample, even one that was left out.
-- If `--pieces` is the number of those pulls, the mold has no other pull. If each of them also frees a sample that isn't open and that the rest don't, they're exactly its pieces, in your order. That they come first in other cases is only tested.
+- If `--pieces` is the number of those pulls, the mold has no other pull. If each of them is also needed, they're exactly its pieces, in your order. A pull is needed if it alone frees some sample that isn't open. In all other cases, which of your pulls stay, and that they come first, is only tested.
 - It has a view from each of the six viewpoints, over 60 pixels wide. Each spot that a pixel's ray meets is open by the same rule as a sample, or else goes to a piece of that mold which frees it, or is trapped if none does.
 - The findings, from which the tables and the legend are written, list that mold's pulls and openings in order. They have an undercut exactly when a sample is trapped.
 - If every sample and every spot in those views is open or is freed by some piece, the report begins "The mold releases" and the exit code is 0. Otherwise it begins "The mold locks" and the code is 1.
@@ -160,7 +164,7 @@ test/reference.stet is a slow, plain model of the clay, with exact curves. It sh
 | The ray caster, and whole plans | The reference, exact geometry for spheres, and for rays a walk in tiny steps and walls down to 0.001 mm |
 | That without `--pulls` the picks are greedy, and a higher limit finds nothing better that fits a lower one | The textbook greedy, and each other, on generated tables of rays |
 | Reading `--pulls` | Every bearing and tilt, in range and just outside it, and malformed entries |
-| That your pulls come first, what's added after them, and which are left out | The textbook greedy on generated tables of rays, examples, and six whole reports |
+| That your pulls come first, what's added after them, and which are left out | Examples, six whole reports, and the textbook greedy on generated tables of rays. What's added is compared with the textbook only where its mold has no useless piece |
 | That a mold which "releases" really does | The reference, by following the report's words from thousands of random spots on each of twelve molds, four of them with an opening and three with named pulls |
 | A pull's words | The direction that they lead to, for every pull |
 | Aiming the views, and drawing them | A bead with a pit and a bubble, whose SVG is read back to see where its colors, hatching, dividing line, red, dots, numbers and compass needles lie, and a jar for its opening |
@@ -174,4 +178,4 @@ The gate doesn't run slow/largest.sh, which tries the most detail and pieces. Ru
 - A fin or a sliver of any width, if it's thinner than 1/100,000 of the model's size.
 - A crack that's narrower than 1/4,000 of the model's size.
 - An undercut that lies between the samples, if no view shows it. The views are framed on the samples, so a tiny part that has none may be left out of them too.
-- A better choice of pulls than the greedy one.
+- A better choice of pulls than the greedy one. With `--pulls` it can miss the greedy one too, since it passes over a pull that would make one of yours useless. So if your mold locks, also try without `--pulls`.
