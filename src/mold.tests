@@ -206,3 +206,9 @@ test "a tumbler keeps its named pull, though one piece would do" {
   tumbler = description.parse("turn 28,0 40,110\npour up 40,110")
   expect planned(tumbler, 4, level([0])).pull_names() == ["to the front", "to the back"]
 }
+
+test "a bowl that one piece frees isn't locked for the sake of its named pulls" {
+  bowl = description.parse("turn 20,8 21,0 30,0 60,50\npour up 60,50")
+  mold = planned(bowl, each(3, 4, 8), level([0, 180]))
+  expect mold.pull_names() == ["straight down"] and not mold.fates.has(:trapped)
+}

@@ -9,7 +9,8 @@ expect_report() {
   shift
   echo "$*"
   code=0
-  "$PROGRAM" "$@" picture.svg --detail 20 < /dev/null > out || code=$?
+  "$PROGRAM" "$@" picture.svg --detail 20 < /dev/null > out 2> notes || code=$?
+  cat notes
   diff - out
   [ "$code" = "$expected_code" ]
   python3 -c 'import xml.dom.minidom as xml; xml.parse("picture.svg")'
@@ -30,6 +31,47 @@ B      to the right  13,111 mm²     11,546 mm²       1,565 mm²
 Opening  Faces       Open  Covered
 line 2   up     5,112 mm²    0 mm²
 END
+
+# Straight down frees as much as the back does, but would leave the front nothing to do.
+expect_report 0 tumbler --pulls front << END
+The mold releases in 2 pieces.
+
+Piece  Pull               Takes  Only it frees  Under 2° draft
+A      to the front  13,026 mm²     11,546 mm²       1,480 mm²
+B      to the back   13,118 mm²     11,500 mm²       1,565 mm²
+
+Opening  Faces       Open  Covered
+line 2   up     5,112 mm²    0 mm²
+END
+[ ! -s notes ]
+
+expect_report 0 tumbler --pulls up --pieces 2 << END
+The mold releases in 1 piece.
+
+Piece  Pull                Takes  Only it frees  Under 2° draft
+A      straight down  26,144 mm²     26,144 mm²           0 mm²
+
+Opening  Faces       Open  Covered
+line 2   up     5,112 mm²    0 mm²
+END
+grep -qF '(straight up) is left out' notes
+
+cat > ringed_bowl << END
+turn 20,8 21,0 30,0 60,50
+pour up 60,50
+END
+
+expect_report 0 ringed_bowl --pulls front,back << END
+The mold releases in 1 piece.
+
+Piece  Pull                Takes  Only it frees  Under 2° draft
+A      straight down  20,266 mm²     20,266 mm²           0 mm²
+
+Opening  Faces        Open  Covered
+line 2   up     11,124 mm²    0 mm²
+END
+grep -qF '(to the front) is left out' notes
+grep -qF '(to the back) is left out' notes
 
 cat > mug << END
 turn 22,4 24,0 30,0 30,6 45,40 36,90
