@@ -159,3 +159,44 @@ test "picks after named pulls are the textbook's, unless one is useless" (seed: 
     }
   }
 }
+
+// Some pulls free far more than others, so that a named one is often made useless.
+fn uneven_rows(seed: Int) -> List<List<Bool>> {
+  var rng = random.new(seed)
+  List.filled_by(10, _ => {
+    share = 1 + rng.below(4)
+    List.filled_by(12, _ => rng.below(6) < share)
+  })
+}
+
+// No two sets of these samples have the same area, so the way that ties go can't matter. Dropping
+// a useless pull traps nothing, and only makes room for more of the same picks.
+test "keeping a named pull never makes a pick free less" (seed: Int, limit: Limit) {
+  (rows, areas) = (uneven_rows(seed), List.filled_by(12, sample => 1 << sample))
+  for named in 1..=limit {
+    var left: List<Size> = List.filled_by(12, sample => sample), outcomes = List<List<Size>>()
+    for pick in 0..limit + rows.size {
+      most = rows.max_by(row => left.filter(sample => row[sample]).sum(sample => areas[sample]))
+      row = if pick < named { rows[pick] } else { most else panic("there are rows") }
+      left.retain(sample => not row[sample])
+      if pick + 1 >= limit { outcomes.push(left) }
+    }
+
+    reach = Reach { areas: areas.map(area => F64(area)), frees: rows, named }
+    expect outcomes.has(reach.trapped(reach.choose_after_named(limit)))
+  }
+}
+
+fn Reach.is_each_needed(self, pulls: [Size]) -> Bool {
+  pulls.all(pull => @freed_count(pulls.filter(other => other != pull)) < @freed_count(pulls))
+}
+
+test "named pulls all stay, if a pick that frees the most lets them" (seed: Int, named: Limit) {
+  reach = Reach { areas: List.filled(12, 1.0), frees: uneven_rows(seed), named }
+  own = reach.named_pulls()
+  molds = List.filled_by(10, pull => own + [pull])
+  most = molds.map(pulls => reach.freed_count(pulls)).max()
+  if molds.any(pulls => reach.freed_count(pulls) == most and reach.is_each_needed(pulls)) {
+    expect reach.choose_after_named(named + 1).first_items(named) == own[..]
+  }
+}
