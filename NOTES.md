@@ -1,12 +1,12 @@
 # Notes
 
 ## Open questions
-- **Should one of my own pulls stay in the mold if it frees nothing that the other pieces can't?** `--pulls` is to start the mold from all of mine, but rule 3 forbids such a piece. For now rule 3 wins: that pull is left out, the pieces after it move up a letter, and standard error says so. It happens to a repeated pull, and to `down` in `front,back,down` on a tumbler. Rule 3 also makes the program pass over the pull that frees the most, if adding it would make one of mine useless. To follow the ticket in both cases, rule 3 would have to cover only the pieces that the program picks.
+None.
 
 ## Rules that must always hold
 1. A spot goes to a piece only if its path along that piece's pull is clear, whether the program picked that pull or I named it.
 2. Every sample is exactly one of these: open, taken by one piece, or trapped.
-3. Every piece frees something that none of the others can.
+3. Every piece frees something that none of the others can, even if I named its pull.
 4. No sample is called trapped if one of my pieces frees it, or if I allowed another piece that would.
 5. I'm never told that the mold releases when something was found trapped.
 6. A blend adds no clay across the open mouth of a turned recess just because the cut ended there.
@@ -14,6 +14,7 @@
 8. An opening never hides an undercut: a spot is open only if it lies in an opening that I described, and its path out that way is clear.
 9. No piece is proposed, and no mold is said to lock, for the sake of open surface.
 10. `--pulls` changes no report or picture unless I give it.
+11. Keeping a pull of mine never makes an added piece free less trapped area.
 
 ## Other rules
 The owner has settled these:
@@ -30,12 +31,12 @@ The owner has settled these:
 - A tiny undercut is worth a piece. The potter sees how little it frees, and can fill it in instead.
 - Whether the pieces clear each other, in what order they come off, and whether each is one lump of plaster are left to the potter.
 - The mold starts from the pulls in `--pulls`, in their order, even if others would do better. If something is still trapped and `--pieces` leaves room, the program adds its usual pulls after them, one at a time, by the most trapped area freed.
+- A pull of mine that's left with nothing to do is left out, and standard error says so. Among pulls that free equal area, one that keeps all of mine comes first.
 - If `--pieces` is the number of my pulls, the verdict is on my mold alone.
 
 These are the program's own:
 - Without `--pulls`, the greedy choice is run from nothing and from each pair of opposite pulls. The least trapped area wins, then the fewest pieces, and then the plainest directions. So a mold that locks may have odd, tilted pulls.
-- A piece that later ones make useless is dropped. So picking goes on to 8 pieces, and the last choice that fitted the limit is kept. A pick past the limit never costs me one of my own pulls.
-- A pull that would make one of mine useless is added only if there's room and no other frees anything that's trapped. Mine is then left out.
+- A piece that later ones make useless is dropped. So picking goes on to 8 pieces, and the last choice that fitted the limit is kept. A pick past the limit never costs me one of my own pulls: picking stops there, and doesn't go on with one that frees less.
 - If any of several pieces could be dropped, an added one goes before one of mine, and a later one of mine before an earlier one.
 - If `--pieces` is the number of my pulls, nothing takes the place of one that's left out, even if that leaves no pieces. If it's higher, added pieces may fill the mold up to `--pieces`.
 - An entry of `--pulls` is in lower case, with no spaces and no `+`. Its numbers may have leading zeros, as in `030`. Only a number takes a tilt, so `front/20` is refused.

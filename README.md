@@ -120,7 +120,7 @@ Undercut       Area  Near x,y,z
 
 Your pulls are pieces A, B and so on, in your order, even if others would do better. If something is still trapped and `--pieces` leaves room, the program adds pieces after yours, one at a time, by the most trapped area freed. So without `--pieces 2`, the mug gets a piece C that pulls straight down. An empty, malformed or out-of-range entry is refused, and so are more entries than `--pieces`.
 
-**Every piece still has to free something that the others can't.** A pull of yours that doesn't, such as a repeated one, is left out. A line on standard error says so, and the later pieces move up a letter. The program adds a piece that would make one of yours useless only as a last resort.
+**Every piece still has to free something that the others can't.** A pull of yours that doesn't, such as a repeated one, is left out. A line on standard error says so, and the later pieces move up a letter. An added piece is always the one that frees the most, even if it leaves pulls of yours with nothing to do. Among pulls that free equal area, one that keeps all of yours comes first.
 
 ## What's proved, and what's only tested
 
@@ -164,7 +164,7 @@ test/reference.stet is a slow, plain model of the clay, with exact curves. It sh
 | The ray caster, and whole plans | The reference, exact geometry for spheres, and for rays a walk in tiny steps and walls down to 0.001 mm |
 | That without `--pulls` the picks are greedy, and a higher limit finds nothing better that fits a lower one | The textbook greedy, and each other, on generated tables of rays |
 | Reading `--pulls` | Every bearing and tilt, in range and just outside it, and malformed entries |
-| That your pulls come first, what's added after them, and which are left out | Examples, six whole reports, and the textbook greedy on generated tables of rays. What's added is compared with the textbook only where its mold has no useless piece |
+| That your pulls come first, what's added after them, and which are left out | Examples, nine whole reports, and the textbook greedy on generated tables of rays |
 | That a mold which "releases" really does | The reference, by following the report's words from thousands of random spots on each of twelve molds, four of them with an opening and three with named pulls |
 | A pull's words | The direction that they lead to, for every pull |
 | Aiming the views, and drawing them | A bead with a pit and a bubble, whose SVG is read back to see where its colors, hatching, dividing line, red, dots, numbers and compass needles lie, and a jar for its opening |
@@ -178,4 +178,4 @@ The gate doesn't run slow/largest.sh, which tries the most detail and pieces. Ru
 - A fin or a sliver of any width, if it's thinner than 1/100,000 of the model's size.
 - A crack that's narrower than 1/4,000 of the model's size.
 - An undercut that lies between the samples, if no view shows it. The views are framed on the samples, so a tiny part that has none may be left out of them too.
-- A better choice of pulls than the greedy one. With `--pulls` it can miss the greedy one too, since it passes over a pull that would make one of yours useless. So if your mold locks, also try without `--pulls`.
+- A better choice of pulls than the greedy one.

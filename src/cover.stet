@@ -179,7 +179,8 @@ fn Reach.keeps_named(self, chosen: [Size], next: Size) -> Bool {
   chosen.all(pull => pull >= @named or kept.has(pull))
 }
 
-// A pull that would leave one of the potter's own with nothing to do is the last resort.
+// The pull that frees the most trapped area. Of equals, one that keeps the potter's own comes
+// first.
 fn Reach.best_addition(self, chosen: [Size]) -> Size? {
   proved require @has_pulls(chosen)
   claim if result is some(pull) { pull < @frees.size } else { @frees_all_it_can(chosen) }
@@ -188,13 +189,12 @@ fn Reach.best_addition(self, chosen: [Size]) -> Size? {
   trapped = @trapped(chosen)
   var best: Size? = none, best_gain = 0.0, best_keeps = false
   for pull, row in @frees {
-    invariant if best_keeps { best is not none }
-
     if not trapped.any(sample => row[sample]) { continue }
     gain = math.sum_of(trapped, sample => if row[sample] { @areas[sample] } else { 0.0 })
-    if best_keeps and gain <= best_gain { continue }
+    may_win = gain > best_gain or (gain == best_gain and not best_keeps)
+    if best is not none and not may_win { continue }
     keeps = @keeps_named(chosen, pull)
-    if best is none or (keeps, gain) > (best_keeps, best_gain) {
+    if best is none or (gain, keeps) > (best_gain, best_keeps) {
       best = pull
       best_gain = gain
       best_keeps = keeps

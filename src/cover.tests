@@ -105,10 +105,10 @@ test "a named pull that frees nothing of its own is left out" {
   expect after_named(1, ["x.", "xx"], 2) == [1]
 }
 
-test "a pick that would make a named pull useless is the last resort" {
+test "a pick makes a named pull useless just if no other frees as much" {
   expect after_named(1, ["x..", "xxx", ".xx"], 4) == [0, 2]
-  expect after_named(1, ["x..", "xxx", ".x.", "..x"], 4) == [0, 2, 3]
-  expect after_named(1, ["x..", "xxx", ".x."], 2) == [0, 2]
+  expect after_named(1, ["x..", "xxx", ".x.", "..x"], 4) == [1]
+  expect after_named(1, ["x..", "xxx", ".x."], 2) == [1]
   expect after_named(1, ["x..", "xxx", ".x."], 3) == [1]
 }
 
