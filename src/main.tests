@@ -1,5 +1,5 @@
 // These tests run the real main on a simulated machine.
-import server/scenarios { CommandResult, read_file, run_command }
+import server/scenarios { CommandResult, read_file, run_command, write_file }
 
 fn with_tool(scene: fn()) {
   scenarios.run(
@@ -117,12 +117,21 @@ test "the picture is saved, but never over the model" with scenarios {
   })
 }
 
-test "the picture replaces another file, but not the model under another name" with scenarios {
+test "the picture replaces an old one, but not the model under another name" with scenarios {
   set_time_limit(120s)
   with_tool(() => {
     expect run_command("ball ./ball") == refusal("the picture would overwrite the model")
-    expect run_command("ball goblet --detail 3").exit_code == 0
-    expect read_file("goblet") is some(picture) and picture.starts_with("<svg")
+    write_file("old.SVG", "<svg/>\n")
+    expect run_command("ball old.SVG --detail 3").exit_code == 0
+    expect read_file("old.SVG") is some(picture) and picture.contains("The mold releases")
+  })
+}
+
+test "the picture doesn't replace a second model" with scenarios {
+  with_tool(() => {
+    expect run_command("ball dish --detail 3")
+      == refusal("\"dish\": the picture would overwrite a file whose name doesn't end in .svg")
+    expect read_file("dish") == "turn 10,0 40,10\npour up 40,10\n"
   })
 }
 
