@@ -90,6 +90,14 @@ fn run(options: Options) -> Study {
   claim never uses files except [files.read, io.save]
   claim before io.save(path, _, _) { io.is_same_file(options.model.path(), path) returned false }
 
+  // Nor over any ordinary file that isn't an SVG by its own name, whatever link leads to it.
+  claim before io.save(path, _, _) {
+    (last io.stat(looked_at) returned found and looked_at == path and found?.kind != :file)
+      or (last io.real_path(link) returned name
+        and link == path
+        and name.lower_ascii().ends_with(".svg"))
+  }
+
   named = named_pulls(options)
   model = read_model(options)
   examined = study.examine(
