@@ -15,6 +15,7 @@ None.
 9. No piece is proposed, and no mold is said to lock, for the sake of open surface.
 10. `--pulls` changes no report or picture unless I give it.
 11. Keeping a pull of mine never makes an added piece free less trapped area.
+12. An existing ordinary file is never replaced unless its name ends in `.svg`.
 
 ## Other rules
 The owner has settled these:
@@ -57,4 +58,4 @@ These are the program's own:
 - A model is refused if it has a length over 100,000 mm, a shape with a radius under 0.01 mm, a shape that's thinner than a thousandth of the whole, or no surface that the samples find. A turned profile is judged by its wall, and not by its width. A thin fin on a thicker shape, or a sliver that a cut leaves, isn't refused.
 - A description's lines may end in LF, CR LF, CR, or Unicode's line or paragraph separator.
 - A rounded corner is a parabola, which reaches to a sharp neighbor or halfway to a rounded one.
-- The picture replaces a file of the same name, unless that file is the model.
+- The picture never replaces the model, even one whose name ends in `.svg`. A file that's made while the mold is being planned is protected like any other.

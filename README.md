@@ -27,6 +27,8 @@ models/teapot.txt needs four pieces, and models/hen.txt locks. Each takes 5 to 2
 
 It exits with 0 if the mold releases, 1 if it locks, 2 for bad input, and 3 if it can't write its output.
 
+The picture may be a new file of any name, or `/dev/null`. It replaces an ordinary file only if that file's name ends in `.svg`, in any case of letters, and it isn't the model. Any other is refused as bad input, and left as it was. For a symbolic link, the name that counts is that of the file that it leads to.
+
 ## Describing a model
 
 A model is the solid form that plaster is poured around, so a mug has no inside. Lengths are in millimeters, with x to the right, y to the back and z up.
@@ -149,6 +151,7 @@ Of every run that gives a verdict:
 
 Of every run:
 - No file is saved unless the system has said that it isn't MODEL, and nothing but a save changes a file.
+- No file is saved unless the system's last word was that no ordinary file is there, or that its real name ends in `.svg`. That it's asked again just before the save is only tested.
 
 ### Only tested
 test/reference.stet is a slow, plain model of the clay, with exact curves. It shares no code with the program. It can't tell which mouths are open, so where a shape is blended on above, below or in a turned cut, it only gives the least and the most clay that there may be.

@@ -10,7 +10,6 @@ import ./pulls { Pull }
 import ./report
 import ./samples { Detail }
 import ./sheet
-import ./solid { Solid }
 import ./study { Study }
 
 type PieceCount = Int where 1 <= it <= 8  // The picture has this many colors.
@@ -53,14 +52,21 @@ fn named_pulls(options: Options) -> List<Pull> {
   named
 }
 
-fn read_model(options: Options) -> Solid {
-  text = io.read_text(options.model.path()) catch e { fail bad_input("{e}") }
-  is_overwritten = io.is_same_file(options.model.path(), options.picture.path()) catch e {
-    fail lost_output("{e}")
+fn check_picture(options: Options) {
+  (path, name) = (options.picture.path(), options.picture.text())
+  is_model = io.is_same_file(options.model.path(), path) catch e { fail lost_output("{e}") }
+  if is_model {
+    fail bad_input("\"{name}\": the picture would overwrite the model")
   }
 
-  if is_overwritten { fail bad_input("the picture would overwrite the model") }
-  description.parse(text) catch mistake { fail bad_input(mistake.message()) }
+  found = io.stat(path) catch e { fail lost_output("{e}") }
+  if found?.kind != :file { return }
+
+  // A save follows links, so the name that counts is that of the file at their end.
+  real_name = io.real_path(path) catch e { fail lost_output("{e}") }
+  if not real_name.lower_ascii().ends_with(".svg") {
+    fail bad_input("\"{name}\": the picture would overwrite a file whose name doesn't end in .svg")
+  }
 }
 
 fn run(options: Options) -> Study {
@@ -99,7 +105,9 @@ fn run(options: Options) -> Study {
   }
 
   named = named_pulls(options)
-  model = read_model(options)
+  text = io.read_text(options.model.path()) catch e { fail bad_input("{e}") }
+  check_picture(options)
+  model = description.parse(text) catch mistake { fail bad_input(mistake.message()) }
   examined = study.examine(
     model, options.pieces, options.draft, options.detail, named,
   ) catch mistake {
@@ -110,6 +118,9 @@ fn run(options: Options) -> Study {
     else fail bad_input("no surface was found: the model is all cut away, or needs more --detail")
 
   picture = sheet.render(options.model.text(), studied)
+
+  // Planning may take minutes, in which a file of that name could have been made.
+  check_picture(options)
   io.save(options.picture.path(), picture) catch e { fail lost_output("{e}") }
   io.write_stdout(report.full_text(studied)) catch e { fail lost_output("{e}") }
   for note in report.left_out(named, studied.mold.pieces) { io.print_error("mold-release: {note}") }

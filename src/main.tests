@@ -56,8 +56,9 @@ test "a mold that locks" with scenarios {
 
     """
   with_tool(() => {
-    expect run_command("bubble out --detail 20 --draft 5") == CommandResult { exit_code: 1, stdout }
-    expect run_command("goblet out --detail 10 --pieces 2").exit_code == 1
+    expect run_command("bubble out.svg --detail 20 --draft 5")
+      == CommandResult { exit_code: 1, stdout }
+    expect run_command("goblet out.svg --detail 10 --pieces 2").exit_code == 1
   })
 }
 
@@ -109,7 +110,7 @@ test "an opening that can't be poured through is refused, with no report and no 
 test "the picture is saved, but never over the model" with scenarios {
   set_time_limit(120s)
   with_tool(() => {
-    expect run_command("ball ball") == refusal("the picture would overwrite the model")
+    expect run_command("ball ball") == refusal("\"ball\": the picture would overwrite the model")
     expect read_file("ball") == "sphere 0,0,0,20"
     expect run_command("ball missing/out --detail 5").exit_code == 3
     expect run_command("ball out --detail 5").exit_code == 0
@@ -120,7 +121,8 @@ test "the picture is saved, but never over the model" with scenarios {
 test "the picture replaces an old one, but not the model under another name" with scenarios {
   set_time_limit(120s)
   with_tool(() => {
-    expect run_command("ball ./ball") == refusal("the picture would overwrite the model")
+    expect run_command("ball ./ball")
+      == refusal("\"./ball\": the picture would overwrite the model")
     write_file("old.SVG", "<svg/>\n")
     expect run_command("ball old.SVG --detail 3").exit_code == 0
     expect read_file("old.SVG") is some(picture) and picture.contains("The mold releases")
@@ -184,10 +186,10 @@ fn left_out_note(entry: Int, words: Str) -> Text {
 
 test "a named pull that frees nothing of its own is left out, with a note" with scenarios {
   with_tool(() => {
-    alone = run_command("ball out --detail 3 --pulls front,back --pieces 2")
+    alone = run_command("ball out.svg --detail 3 --pulls front,back --pieces 2")
     expect alone.exit_code == 0 and alone.stderr == ""
     stderr = left_out_note(2, "to the front") + left_out_note(4, "straight up")
-    expect run_command("ball out --detail 3 --pulls front,0,back,up")
+    expect run_command("ball out.svg --detail 3 --pulls front,0,back,up")
       == CommandResult { ..alone, stderr }
   })
 }
