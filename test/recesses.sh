@@ -92,3 +92,27 @@ Piece  Pull               Takes  Only it frees  Under 2° draft
 A      straight up    7,313 mm²      7,313 mm²           0 mm²
 B      straight down  8,176 mm²      8,176 mm²           0 mm²
 END
+
+# A cup of two shapes, with a soft recess that stops short of their seam
+expect_report 0 'turn 30,0 32,8' 'turn 32,8 50,80' 'pour up 50,80' 'blend 5' \
+  'cut turn 25,-10 21,4' << END
+The mold releases in 1 piece.
+
+Piece  Pull                Takes  Only it frees  Under 2° draft
+A      straight down  23,608 mm²     23,608 mm²           0 mm²
+
+Opening  Faces       Open  Covered
+line 3   up     7,725 mm²    0 mm²
+END
+
+# Two shapes that overlap a little, with a soft recess that crosses their seam
+expect_report 0 'turn 28,0 32,10' 'turn 36,9.5 50,80' 'pour up 50,80' 'blend 5' \
+  'cut turn 25,-10 18,16' << END
+The mold releases in 1 piece.
+
+Piece  Pull                Takes  Only it frees  Under 2° draft
+A      straight down  25,762 mm²     25,762 mm²           0 mm²
+
+Opening  Faces       Open  Covered
+line 3   up     7,769 mm²    0 mm²
+END
