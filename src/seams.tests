@@ -1,6 +1,8 @@
 // Tests of blended cuts near the seams between turned shapes.
+import random
 import vectors { vec3 }
 import ./description
+import ./fixtures { Coordinate, Place }
 import ./solid { Solid }
 
 fn is_clay(model: Solid, x: F64, z: F64) -> Bool { model.distance(vec3(x, 0.0, z)) < 0 }
@@ -15,4 +17,89 @@ test "a soft recess gets no groove where it crosses a seam" {
 
   // By hand, the recess's radius is 19.68 mm at this height.
   expect is_clay(cup, 19.7, 9.75) and not is_clay(cup, 19.66, 9.75)
+}
+
+type Width = Int where 10 <= it <= 16
+type Height = Int where 2 <= it <= 9
+type Softness = Int where 1 <= it <= 8
+
+// The ways in which a potter might write one tier of a pot.
+type Build = whole | twice | pegged | cored | sleeved | with_next
+
+// There's a ledge where a tier's radius differs from its neighbor's.
+data Tier { bottom: Width, top: Width, height: Height, build: Build, lift: Coordinate }
+
+data Pot { tiers: [Tier; 3], is_top_first: Bool, shift: Coordinate }
+
+fn Pot.floor(self, tier: Int) -> Int { @tiers[..tier].sum(below => below.height) }
+
+// The points of the wall, for those tiers.
+fn Pot.wall(self, from: Int, to: Int) -> List<(Int, Int)> {
+  var points = List<(Int, Int)>()
+  for at in from..to {
+    points.append([(@tiers[at].bottom, @floor(at)), (@tiers[at].top, @floor(at + 1))])
+  }
+
+  points
+}
+
+// It's moved up by tenths and its points down, so that flush faces differ by rounding.
+fn Pot.turn(self, points: [(Int, Int)], lift: Int) -> Text {
+  words = points.map(((radius, height)) => "{radius},{F64(10 * height - lift) / 10}")
+  "turn at {@shift},{-@shift},{F64(lift) / 10} {words.join(" ")}"
+}
+
+fn Pot.in_one_profile(self) -> Text { @turn(@wall(0, 3), 0) }
+
+fn Pot.in_parts(self) -> Text {
+  var lines = List<Text>()
+  for at, tier in @tiers {
+    (wall, low, high) = (@wall(at, at + 1), @floor(at), @floor(at + 1))
+    sleeve = [(4, low)] + wall + [(7, high), (4, low)]
+    profiles: List<List<(Int, Int)>> = match tier.build {
+      :whole => [wall]
+      :twice => [wall, wall.reversed()]
+      :pegged => [if at < 2 { wall + [(9, high), (8, high + 1)] } else { wall }]
+      :cored => [sleeve, [(4, low), (7, high)]]
+      :sleeved => [[(6, low), (8, high)], sleeve]
+      :with_next => [@wall(at, min(at + 2, 3))]
+    }
+
+    for points in profiles { lines.push(@turn(points, tier.lift)) }
+  }
+
+  if @is_top_first { lines.reverse() }
+  lines.join("\n")
+}
+
+type Carving = dimple | bore | recess | recess_and_lug
+
+fn Carving.lines(self, place: Place, blend: Softness) -> Text {
+  (across, z) = ("{place.x},{place.y}", place.z + 8)
+  "blend {blend}\n" + match self {
+    :dimple => "cut sphere {across},{z},4"
+    :bore => "cut tube {across},{z},2 30,0,12,3"
+    :recess => "cut turn at {across},0 8,-9 6,{z}"
+    :recess_and_lug => "cut turn at {across},0 8,-9 6,{z}\nsphere 14,0,{z},4"
+  }
+}
+
+test "a pot in parts takes a blended cut as one profile would" (
+  pot: Pot,
+  carving: Carving,
+  place: Place,
+  blend: Softness,
+  seed: Int,
+) {
+  cut = carving.lines(place, blend)
+  parts = description.parse("{pot.in_parts()}\n{cut}")
+  whole = description.parse("{pot.in_one_profile()}\n{cut}")
+  var rng = random.new(seed)
+  for _ in 0..200 {
+    across = vec3(rng.float() - 0.5, rng.float() - 0.5, 0.0) * 40.0
+    for z in [30 * rng.float() - 2, F64(pot.floor(1)), F64(pot.floor(2))] {
+      point = across + vec3(0.0, 0.0, z)
+      expect parts.distance(point).is_near(whole.distance(point), 1e-6)
+    }
+  }
 }
