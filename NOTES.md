@@ -25,6 +25,7 @@ The owner has settled these:
 - An opening is refused if it faces the other way from an earlier one, or has no open sample of its own.
 - Nothing checks whether slip fills or drains every part.
 - A `~` on the first or last point of a profile or a tube, cut or not, is refused as bad input.
+- Turned shapes on one axis that are added one after another with `blend 0`, flush or overlapping, take later blended cuts just as one profile would. A blended cut may still hollow out clay at another buried face, and README.md says where.
 - A blend may swell a join that was already smooth, so it leaves a bead at a seam.
 - No finer check follows the plan. "Releases" speaks for the samples and the six views, and the README's limits under "What it can miss" are accepted.
 - If the mold locks, a view may show red between the samples, which isn't listed or planned for.
@@ -46,6 +47,7 @@ These are the program's own:
 - If every sample is open or freed but a view shows a trapped spot, that spot becomes a sample and the mold is planned again, up to four times. If one still shows, the mold is said to lock.
 - The report lists every undercut that has a sample, largest first, and the picture numbers the first six.
 - Any level face of a turned cut can be a mouth, including a ring's, and one that a later cut uncovers. So is one under a skin that the cut's own blend wears through.
+- Shapes are on one axis if the X and Y of their `at` are exactly equal. The first of such a row may be blended with the clay before it. Each still counts as a shape of its own where it overhangs a mouth.
 - A shape over a mouth is looked for along 4,000 lines. If they all miss it, it stays whole, but later shapes get no fillet on its part that's over the mouth.
 - An opening's limits include what's exactly on them. Its lengths are judged to 1/256,000 of the model's size, and its 45° to a hundredth of a degree.
 - The very edge of a mouth that's named by its rim point has no one facing. Where the wall flares by over 45°, a spot on that edge may count as the mouth's, or a slanted pull would leave it trapped.

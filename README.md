@@ -64,6 +64,13 @@ A profile whose ends are at the same height is a ring, as in `turn 14,14 16,8 28
 
 A blend adds clay at a seam, even one that was already smooth, and whether the shapes meet flush or overlap. So `turn 20,0 32,48`, `blend 8`, `turn 30,40 40,80` has a bead around it, and needs side pulls. For a smooth wall, join the shapes with `blend 0`, or write them as a single profile.
 
+Turned shapes on one axis that are added one after another with `blend 0`, flush or overlapping, take later blended cuts just as one profile would. **At any other buried face, a blended cut can still hollow out clay,** and leave a groove or a sealed void that locks the mold. That happens where two shapes meet flush or barely overlap, in the cut or within the blend's width of it, if:
+- One is a sphere or a tube, or they're turned on different axes.
+- Another shape or a cut comes between their lines, as when a cut is filled in again.
+- They're joined by a blend, and the cut's blend is wider.
+
+To avoid it, make those shapes overlap by the width of the cut's blend, keep the cut farther than that from their seam, or cut with `blend 0`. If they're turned on one axis, you can also put their lines next to each other, under `blend 0`.
+
 ## Pouring openings
 
 Without a `pour`, a pot's mouth is planned as plaster. Name the mouth by its own rim point, and a tumbler drops out of a one-piece mold:
@@ -161,6 +168,7 @@ test/reference.stet is a slow, plain model of the clay, with exact curves. It sh
 | Reading a description into clay | The reference, on generated spheres, tubes, profiles, cuts and blends |
 | That a blend adds no clay across an open mouth, and that the cut removes nothing more | The reference, given cuts that run well past the mouth, on generated recesses. Also a lid that was worked out by hand, and six whole reports |
 | That a blend ignores the face that joins a ring to the axis | The reference, on one ring written in seven ways, cut and added, and on generated recesses |
+| That turned shapes on one axis take a blended cut as one profile would | The same generated pots in one profile, the reference on generated profiles that cross, and two whole reports |
 | Reading `pour` lines, and which spots lie in an opening | The reference, on generated models, examples at each limit, and five whole reports |
 | That a mouth leaves no sliver at its rim | Rays aimed at the very edge of generated cups and dishes, and a tumbler at ten details |
 | The model's size, which sets how fine the checks are | The reference, and balls and domes of known sizes |

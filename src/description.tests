@@ -1,7 +1,7 @@
 import random
 import vectors { vec2 }
 import /test/reference { Clay }
-import ./fixtures { Sketch, add, ball, origin }
+import ./fixtures { Bend, Sketch, Stroke, add, ball, origin }
 import ./samples
 
 const every_part = """
@@ -142,6 +142,34 @@ fn worst_error(text: Str, seed: Int = 0) -> F64 {
 // No shape in a sketch is over 28 mm long.
 test "the clay is where the description puts it" (sketch: Sketch, seed: Int) {
   expect worst_error(sketch.description(), seed) <= 28.0 / 4000
+}
+
+// Where curves graze each other, the slightest sag moves the tip of their crack a long way. So
+// these profiles are straight, and curves have examples.
+test "the clay is where the description puts it, if profiles cross on one axis" (
+  sketch: Sketch,
+  seed: Int,
+) {
+  var stacked = sketch
+  for edit stroke in stacked.strokes[..2] {
+    stroke = Stroke { ..stroke, action: :add, kind: :cone }
+    (stroke.start.place.x, stroke.start.place.y) = (6, -2)
+    for edit bend in stroke.bends { bend.is_rounded = false }
+  }
+
+  stacked.strokes[1].blend = 0
+  stacked.strokes[2] = Stroke { ..sketch.strokes[2], action: :cut, blend: 4 }
+  expect worst_error(stacked.description(), seed) <= 28.0 / 4000
+}
+
+test "a profile may pass through a slit in another on its axis" {
+  (slit, crossing) = ("turn 3,-1 1,7 1,2 1,10", "turn 1,-7 6,6 3,-5 8,3")
+  expect worst_error("{slit}\n{crossing}\nblend 4\ncut sphere 0,0,-7,2") <= 28.0 / 4000
+}
+
+test "curves may cross on one axis" {
+  (foot, belly) = ("turn 9,3 ~10,-2 ~16,-2 12,12", "turn at 0,0,4 0,0 ~24,0 18,24")
+  expect worst_error("{foot}\n{belly}\nblend 4\ncut sphere 0,0,0,8") <= 28.0 / 4000
 }
 
 test "a gentle curve isn't straightened" {

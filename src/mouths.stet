@@ -75,8 +75,10 @@ fn find_mouth(face: Face, blend: F64, earlier: [Step], later_cuts: [Step]) -> Mo
   for at, step in earlier {
     if step.action == :add {
       cuts = steps[at..].filter(other => other.action == :cut)
-      headroom = headroom_under(step.shape, cuts, face, lift) else continue
-      overhead.push(Overhead { step, headroom })
+      for shape in step.shape.as_described() {
+        headroom = headroom_under(shape, cuts, face, lift) else continue
+        overhead.push(Overhead { step: Step { ..step, shape }, headroom })
+      }
     } else if not overhead.is_empty() {
       overhead.push(Overhead { step, headroom: -F64.infinity() })
     }

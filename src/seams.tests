@@ -19,6 +19,43 @@ test "a soft recess gets no groove where it crosses a seam" {
   expect is_clay(cup, 19.7, 9.75) and not is_clay(cup, 19.66, 9.75)
 }
 
+test "a cap that's a shape of its own still leaves a soft recess's mouth open" {
+  capped = "turn 46,0 55,14\nturn 6,14 6,16 18,16 18,20"
+  lid = description.parse(
+    "{capped}\nblend 1\ncut turn 14,14 16,4 44,4 48,14\nblend 5\ntube 32,0,4,3 32,0,26,3"
+  )
+  expect is_clay(lid, 34.99, 14) and not is_clay(lid, 35.01, 14)
+}
+
+test "a flush seam may be rounded" {
+  bowl = each("0,0 ~30,0 30,30", "0,9 ~15,-9 30,30")
+  model = description.parse("turn {bowl}\nturn {bowl} 40,30 36,-15\nblend 4\ncut turn 9,-1 12,31")
+  whole = description.parse("turn 36,-15 40,30\nblend 4\ncut turn 9,-1 12,31")
+  for x in 0..400 {
+    for z in -50..300 {
+      point = vec3(F64(x), 0.0, F64(z)) / 10.0
+      expect model.distance(point).is_near(whole.distance(point), 0.01)
+    }
+  }
+}
+
+test "a real gap between two shapes stays open" {
+  (stacked, sleeved) = (
+    "turn 30,0 32,8\nturn 32,8.02 50,80",
+    "turn 20,0 20,80\nturn 20.03,0 40,0 40,80 20.03,80 20.03,0",
+  )
+  cut = "blend 5\ncut sphere 0,0,80,5"
+  expect not is_clay(description.parse("{stacked}\n{cut}"), 15, 8.01)
+  expect not is_clay(description.parse("{sleeved}\n{cut}"), 20.015, 40)
+}
+
+test "a shape that's added sharply isn't blended along with the one below it" {
+  model = description.parse(
+    "sphere 16,0,6,5\nblend 6\nturn 10,0 10,10\nblend 0\nturn 10,10 20,14 20,30\nblend 2\ncut sphere 0,0,30,5"
+  )
+  expect is_clay(model, 10.5, 6) and not is_clay(model, 19, 12)
+}
+
 type Width = Int where 10 <= it <= 16
 type Height = Int where 2 <= it <= 9
 type Softness = Int where 1 <= it <= 8
@@ -72,15 +109,18 @@ fn Pot.in_parts(self) -> Text {
   lines.join("\n")
 }
 
+// The lug's recess is on the pot's axis, so that no tier overhangs its mouth. A lug would cling to
+// the mouth there, but only in one profile.
 type Carving = dimple | bore | recess | recess_and_lug
 
-fn Carving.lines(self, place: Place, blend: Softness) -> Text {
+fn Carving.lines(self, place: Place, shift: Int, blend: Softness) -> Text {
   (across, z) = ("{place.x},{place.y}", place.z + 8)
   "blend {blend}\n" + match self {
     :dimple => "cut sphere {across},{z},4"
     :bore => "cut tube {across},{z},2 30,0,12,3"
     :recess => "cut turn at {across},0 8,-9 6,{z}"
-    :recess_and_lug => "cut turn at {across},0 8,-9 6,{z}\nsphere 14,0,{z},4"
+    :recess_and_lug =>
+      "cut turn at {shift},{-shift},0 8,-9 6,{z}\nsphere {shift + 9},{-shift},{z},4"
   }
 }
 
@@ -91,7 +131,7 @@ test "a pot in parts takes a blended cut as one profile would" (
   blend: Softness,
   seed: Int,
 ) {
-  cut = carving.lines(place, blend)
+  cut = carving.lines(place, pot.shift, blend)
   parts = description.parse("{pot.in_parts()}\n{cut}")
   whole = description.parse("{pot.in_one_profile()}\n{cut}")
   var rng = random.new(seed)

@@ -1,5 +1,7 @@
 // Spheres, tubes and turned profiles, each as a signed distance: how far a point is from the
 // surface, negative inside.
+part stacks
+
 import vectors { vec2, vec3 }
 import ./chains { Chain }
 import ./geometry { Ball, Bounds, Vec2, Vec3, rounding }
@@ -129,8 +131,9 @@ fn Section.outline(self) -> Chain {
 
 type Form = sphere(Ball) | tube(Chain) | turned(base: Vec3, outline: Chain, section: Section)
 
-// `thickness` is at least the width of the largest ball that fits inside.
-pub type Shape { form: Form, pub readonly bounds: Bounds, thickness: F64 }
+// `thickness` is at least the width of the largest ball that fits inside. Only a stacked shape has
+// `parts`.
+pub type Shape { form: Form, pub readonly bounds: Bounds, thickness: F64, parts: List<Shape> = [] }
 
 pub fn sphere(ball: Ball) -> Shape {
   Shape { form: :sphere(ball), bounds: ball.bounds(), thickness: 2 * ball.radius }

@@ -37,14 +37,41 @@ pub type Solid {
   pub readonly pours: List<Pour> = [],
 }
 
-pub fn Solid.new(take steps: List<Step>, pours: [Pour] = []) -> Solid {
-  require steps.any(step => step.action == :add)
+pub fn Solid.new(described: [Step], pours: [Pour] = []) -> Solid {
+  require described.any(step => step.action == :add)
 
+  steps = with_stacks_joined(described)
   var solid = Solid.rough(steps)
   solid.openings = List.filled_by(steps.size, at => find_opening(steps, at))
   solid.shrink_bounds()
   solid.pours = pours
   solid
+}
+
+// A blended cut wears away clay that's near a face, even one that's buried in a seam. So before
+// such a cut, turned shapes that are added in a row on one axis, with sharp joins, become one
+// shape.
+fn with_stacks_joined(steps: [Step]) -> List<Step> {
+  var joined = List<Step>(), start = 0
+  for at, step in steps {
+    if steps.get(at + 1) is some(next) and next.stacks_on(step) { continue }
+    stack = steps[start..at + 1]
+    if stack.size > 1 and steps[at..].any(later => later.action == :cut and later.blend > 0) {
+      // Only the first of them may be blended with the clay before it.
+      if start > 0 and stack[0].blend > 0 { joined.push(stack[0]) }
+      joined.push(Step { ..step, shape: shapes.stacked(stack.map(part => part.shape)) })
+    } else {
+      joined.extend(stack)
+    }
+
+    start = at + 1
+  }
+
+  joined
+}
+
+fn Step.stacks_on(self, earlier: Step) -> Bool {
+  @action == :add and earlier.action == :add and @blend == 0 and @shape.is_on_axis_of(earlier.shape)
 }
 
 // It has loose bounds and no openings.

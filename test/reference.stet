@@ -76,14 +76,99 @@ fn Arc.crossings(self, point: Vec2) -> Int {
   [q / a, c / q].count(t => 0 <= t < 1 and @at(t).x > point.x)
 }
 
-// A profile has a `base`. A sphere is a tube that goes nowhere.
-data Part { is_cut: Bool, blend: F64, base: Vec3?, arcs: List<Arc> }
+// The stretch of the arc between two values of t.
+fn Arc.between(self, start: F64, end: F64) -> Arc {
+  corner = @from.mix(@corner, start).mix(@corner.mix(@to, start), end)
+  Arc { from: @at(start), corner, to: @at(end) }
+}
+
+// The stretches where a test of t holds. It looks in small steps, and closes in on each change.
+fn Arc.stretches(self, holds: fn(F64) -> Bool) -> List<Arc> {
+  var ends = List<F64>(), before = 0.0
+  for step in 0..500 {
+    here = (F64(step) + 0.5.sqrt()) / 500  // A round number could land on another arc.
+    is_in_stretch = ends.size % 2 == 1
+    if holds(here) != is_in_stretch {
+      var after = here
+      for _ in 0..20 {
+        middle = (before + after) / 2
+        if holds(middle) == is_in_stretch { before = middle } else { after = middle }
+      }
+
+      ends.push(after)
+    }
+
+    before = here
+  }
+
+  ends.push(1)
+  List.filled_by(ends.size / 2, at => @between(ends[2 * at], ends[2 * at + 1]))
+}
+
+// A profile has a `base`. A sphere is a tube that goes nowhere. A part that stands for a stack of
+// profiles has their arcs in `stack`, and only what's on the outside of them all in `arcs`.
+data Part { is_cut: Bool, blend: F64, base: Vec3?, arcs: List<Arc>, stack: List<List<Arc>> = [] }
+
+fn encloses(profile: [Arc], flat: Vec2) -> Bool { profile.sum(arc => arc.crossings(flat)) % 2 == 1 }
 
 fn Part.distance(self, point: Vec3) -> F64 {
   base = @base else return @distance_to_arcs(point)
   flat = vec2((point - base).xy().length(), point.z - base.z)
   distance = @distance_to_arcs(Vec3.of(flat, 0.0))
-  if @arcs.sum(arc => arc.crossings(flat)) % 2 == 1 { -distance } else { distance }
+  is_inside = if @stack.is_empty() {
+    encloses(@arcs, flat)
+  } else {
+    @stack.any(profile => encloses(profile, flat))
+  }
+
+  if is_inside { -distance } else { distance }
+}
+
+// Profiles on one axis, as if they were one.
+fn stack_of(parts: [Part]) -> Part {
+  stack = parts.map(part => {
+    lift = vec4(0.0, part.base?.z else panic("it's a profile"), 0.0, 0.0)
+    part.arcs
+      .filter(arc => arc.from != arc.to)
+      .map(arc => Arc { from: arc.from + lift, corner: arc.corner + lift, to: arc.to + lift })
+  })
+
+  arcs = stack.flat_map(profile => profile.flat_map(arc => arc.stretches(t => {
+    side = (arc.at(t + 1e-4) - arc.at(t - 1e-4)).xy().normalize_or_zero().perpendicular() * 1e-7
+    [side, -side].count(offset => stack.any(other => encloses(other, arc.at(t).xy() + offset))) == 1
+  })))
+
+  Part {
+    is_cut: false,
+    blend: 0,
+    base: parts[0].base.map(base => Vec3.of(base.xy(), 0.0)),
+    arcs,
+    stack,
+  }
+}
+
+// A blended cut takes profiles that were added in a row on one axis, with sharp joins, as one.
+fn with_stacks(parts: [Part]) -> List<Part> {
+  var all = List<Part>(), row = List<Part>()
+  for at, part in parts {
+    is_in_row = part.blend == 0 and part.axis() is not none and part.axis() == row.last()?.axis()
+    if not is_in_row { row.clear() }
+    row.push(part)
+    if not is_in_row or not parts[at..].any(later => later.is_cut and later.blend > 0) {
+      all.push(part)
+      continue
+    }
+
+    // The stack replaces what stood for the row so far, unless that's blended with other clay.
+    if all.size == 1 or all[all.size - 1].blend == 0 { _ = all.pop() }
+    all.push(stack_of(row))
+  }
+
+  all
+}
+
+fn Part.axis(self) -> Vec2? {
+  if @is_cut { none } else { @base?.xy() }
 }
 
 fn Part.distance_to_arcs(self, point: Vec3) -> F64 {
@@ -196,7 +281,7 @@ pub fn Clay.new(description: Str) -> Clay {
     swelling += part.blend / 4
   }
 
-  Clay { parts, holes, low, high, swelling }
+  Clay { parts: with_stacks(parts), holes, low, high, swelling }
 }
 
 fn read_hole(way: Str, base: Str, rim: Str) -> Hole {
