@@ -84,6 +84,9 @@ fn run(options: Options) -> Study {
     }
   }
 
+  // A mold that locks has an undercut to list, and so a sample that no further piece could free.
+  claim if succeeds and not result.frees_every_spot() { not result.findings.undercuts.is_empty() }
+
   // The report and the picture are both of that study.
   claim if succeeds { io.printed() == report.full_text(result).bytes }
   claim if succeeds {

@@ -29,6 +29,7 @@ pub fn headline(studied: Study) -> Text {
 
 pub fn full_text(studied: Study) -> Text {
   claim result.starts_with(true_opening(studied))
+  claim studied.findings.undercuts.is_empty() or result.ends_with(undercut_table(studied.findings))
 
   found = studied.findings
   openings = if found.inlets.is_empty() { "" } else { "\n{opening_table(found)}" }

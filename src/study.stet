@@ -77,6 +77,10 @@ pub fn examine(
     studied.is_of(model, max_pieces, min_draft, detail, named)
   }
 
+  claim if succeeds and result is some(studied) {
+    studied.frees_every_spot() == studied.findings.undercuts.is_empty()
+  }
+
   var surface = samples.spread(model, detail)
   if surface.is_empty() { return none }
   for at, pour in model.pours {
