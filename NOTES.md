@@ -16,6 +16,7 @@ None.
 10. `--pulls` changes no report or picture unless I give it.
 11. Keeping a pull of mine never makes an added piece free less trapped area.
 12. An existing ordinary file is never replaced unless its name ends in `.svg`.
+13. Whenever the mold locks, the report lists an undercut.
 
 ## Other rules
 The owner has settled these:
@@ -28,7 +29,7 @@ The owner has settled these:
 - Turned shapes on one axis that are added one after another with `blend 0`, flush or overlapping, take later blended cuts just as one profile would. A blended cut may still hollow out clay at another buried face, and README.md says where.
 - A blend may swell a join that was already smooth, so it leaves a bead at a seam.
 - No finer check follows the plan. "Releases" speaks for the samples and the six views, and the README's limits under "What it can miss" are accepted.
-- If the mold locks, a view may show red between the samples, which isn't listed or planned for.
+- If the mold locks at a sample, a view may show red between the samples, which isn't listed or planned for.
 - The default is at most 4 pieces. So "trapped" means that none of the proposed pieces frees a spot, even if some other pull would.
 - A tiny undercut is worth a piece. The potter sees how little it frees, and can fill it in instead.
 - Whether the pieces clear each other, in what order they come off, and whether each is one lump of plaster are left to the potter.
@@ -44,7 +45,7 @@ These are the program's own:
 - An entry of `--pulls` is in lower case, with no spaces and no `+`. Its numbers may have leading zeros, as in `030`. Only a number takes a tilt, so `front/20` is refused.
 - A spot that several pieces free goes to the first of them, even if a later one would give it more draft. Two opposite pieces share such spots by which way they face, and split a flat face at the model's middle.
 - A wall that's exactly parallel to its pull is clear, and barely sloped. Barely sloped walls don't change the verdict.
-- If every sample is open or freed but a view shows a trapped spot, that spot becomes a sample and the mold is planned again, up to four times. If one still shows, the mold is said to lock.
+- If every sample is open or freed but a view shows a trapped spot, that spot becomes a sample and the mold is planned again, until it releases or locks at a sample. The first four new plans start afresh, and later ones start from the last plan's pulls, so they may not have the fewest pieces. With `--pulls`, every plan starts from mine.
 - The report lists every undercut that has a sample, largest first, and the picture numbers the first six.
 - Any level face of a turned cut can be a mouth, including a ring's, and one that a later cut uncovers. So is one under a skin that the cut's own blend wears through.
 - Shapes are on one axis if the X and Y of their `at` are exactly equal. The first of such a row may be blended with the clay before it. Each still counts as a shape of its own where it overhangs a mouth.

@@ -134,7 +134,7 @@ Your pulls are pieces A, B and so on, in your order, even if others would do bet
 ## What's proved, and what's only tested
 
 ### Proved
-A mold is planned on samples, which are spots spread over the model's surface. If a view then shows a trapped spot between them, it may become a sample too, and the mold is planned again.
+A mold is planned on samples, which are spots spread over the model's surface. If a view then shows a trapped spot between them, and no sample is trapped, it becomes a sample too, and the mold is planned again. So it gets a further piece, or is listed as an undercut. A mold that locks at a sample may show other red that isn't listed.
 
 Here "clear" and "frees" mean that the ray caster says so, and a spot "lies in an opening" if the program's test of its place and facing says so. The proofs don't show that a run finishes, or that it never panics.
 
@@ -154,6 +154,7 @@ Of every run that gives a verdict:
 - It has a view from each of the six viewpoints, over 60 pixels wide. Each spot that a pixel's ray meets is open by the same rule as a sample, or else goes to a piece of that mold which frees it, or is trapped if none does.
 - The findings, from which the tables and the legend are written, list that mold's pulls and openings in order. They have an undercut exactly when a sample is trapped.
 - If every sample and every spot in those views is open or is freed by some piece, the report begins "The mold releases" and the exit code is 0. Otherwise it begins "The mold locks" and the code is 1.
+- Whenever the mold locks, a sample is trapped, and the report ends with the table of undercuts, of which there's at least one.
 - The printed report and the file saved as PICTURE are both made from that mold, those views and those findings.
 
 Of every run:
@@ -174,6 +175,7 @@ test/reference.stet is a slow, plain model of the clay, with exact curves. It sh
 | The model's size, which sets how fine the checks are | The reference, and balls and domes of known sizes |
 | The ray caster, and whole plans | The reference, exact geometry for spheres, and for rays a walk in tiny steps and walls down to 0.001 mm |
 | That without `--pulls` the picks are greedy, and a higher limit finds nothing better that fits a lower one | The textbook greedy, and each other, on generated tables of rays |
+| That planning again comes to an end | A dimpled ball, and a mug that takes five new plans |
 | Reading `--pulls` | Every bearing and tilt, in range and just outside it, and malformed entries |
 | That your pulls come first, what's added after them, and which are left out | Examples, nine whole reports, and the textbook greedy on generated tables of rays |
 | That a mold which "releases" really does | The reference, by following the report's words from thousands of random spots on each of twelve molds, four of them with an opening and three with named pulls |

@@ -109,6 +109,19 @@ pub fn plan(solid: Solid, samples: [Sample], max_pieces: Size, named: [Pull] = [
   Mold { solid, samples, pieces, fates }
 }
 
+// Plans for further samples, starting from this mold's pulls.
+pub fn Mold.built_on(self, samples: [Sample], max_pieces: Size) -> Mold {
+  proved require @pieces.size <= max_pieces
+  proved require identical(samples.first_items(@samples.size), @samples[..])
+  claim identical(result.solid, @solid) and identical(result.samples[..], samples)
+  claim result.keeps_to(max_pieces, []) and result.honors(max_pieces, [])
+
+  // So if the pieces fill the limit, they all stay, and there's still no room.
+  prove every at, sample in @samples { identical(samples[at], sample) }
+  prove needs_each(@solid, @pieces, samples)
+  plan(@solid, samples, max_pieces, @pieces)
+}
+
 fn choose_pieces(solid: Solid, molded: [Sample], max_pieces: Size) -> List<Pull> {
   claim result.size <= max_pieces
   claim every at in 0..result.size {

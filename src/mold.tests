@@ -212,3 +212,15 @@ test "a bowl that one piece frees isn't locked for the sake of its named pulls" 
   mold = planned(bowl, each(3, 4, 8), level([0, 180]))
   expect mold.pull_names() == ["straight down"] and not mold.fates.has(:trapped)
 }
+
+test "a mold that's built on keeps its pulls, and gets another if there's room" {
+  goblet = description.parse("turn 12,5 12,0 20,0 20,8 8,15 20,30")
+  grid = samples.spread(goblet, 12)
+  outside = grid.filter(sample => sample.spot.point.z > 6 or sample.spot.point.xy().length() > 12)
+  halves = plan(goblet, outside, 2, level([270, 90]))
+  expect halves.built_on(outside + grid, 8).pull_names()
+    == ["to the left", "to the right", "straight down"]
+
+  full = halves.built_on(outside + grid, 2)
+  expect full.pieces == halves.pieces and full.fates.has(:trapped)
+}

@@ -22,8 +22,6 @@ pub fn headline(studied: Study) -> Text {
     :releases => "The mold releases in {pieces}."
     :locks =>
       "The mold locks: with {pieces}, {area_text(found.trapped_area())} is trapped in {places}."
-    :locks_between_samples =>
-      "The mold locks: with {pieces}, a spot between the samples is trapped. Try more --detail."
   }
 }
 

@@ -37,7 +37,9 @@ pub type Study {
   claim @findings.is_of(@mold)
   claim every view in @views { view.is_of(@mold, @findings.min_draft) }
 
-const max_replans = 4
+// After this many new plans, the program builds on the pulls that it has. Starting afresh may find
+// fewer pieces, but may also keep finding others that trap some other speck.
+const max_fresh_replans = 4
 
 spec fn can_pour(model: Solid, surface: [Sample]) -> Bool {
   every at in 0..model.pours.size { pours.has_open_sample(model, at, surface) }
@@ -92,10 +94,23 @@ pub fn examine(
   var studied = Study(mold.plan(model, surface, max_pieces, named), min_draft, detail)
 
   // A plan may only seem to work because its undercut fell between samples. Sample that too.
-  for _ in 0..max_replans {
-    if studied.verdict() != :locks_between_samples { break }
+  // This ends, since a mold that comes up a second time traps a sample.
+  var replans = 0
+  while studied.verdict() == :locks and studied.findings.undercuts.is_empty() {
+    invariant identical(studied.mold.solid, model) and identical(studied.mold.samples, surface)
+    invariant studied.mold.keeps_to(max_pieces, named) and studied.mold.honors(max_pieces, named)
+
     for view in studied.views { surface.append(view.trapped_samples()) }
-    studied = Study(mold.plan(model, surface, max_pieces, named), min_draft, detail)
+
+    // The potter's own pulls are always the start, since one that was left out may now be needed.
+    planned = if named.is_empty() and replans >= max_fresh_replans {
+      studied.mold.built_on(surface, max_pieces)
+    } else {
+      mold.plan(model, surface, max_pieces, named)
+    }
+
+    studied = Study(planned, min_draft, detail)
+    replans += 1
   }
 
   studied
@@ -118,8 +133,7 @@ fn Study.new(planned: Mold, min_draft: MinDraft, detail: Detail) -> Study {
   }
 }
 
-// The views are finer than the samples, so they may find an undercut that lies between them.
-pub type Verdict = releases | locks | locks_between_samples
+pub type Verdict = releases | locks
 
 // Each sample, and each spot that any view's rays meet, is open or has a way out with a piece.
 pub spec fn Study.frees_every_spot(self) -> Bool {
@@ -131,7 +145,7 @@ pub spec fn Study.frees_every_spot(self) -> Bool {
 }
 
 pub fn Study.verdict(self) -> Verdict {
-  claim (result == :locks) == any fate in @mold.fates { fate == :trapped }
+  claim if (any fate in @mold.fates { fate == :trapped }) { result == :locks }
   claim (result == :releases) == @frees_every_spot()
 
   // The mold is never said to release if the picture has any red.
@@ -142,6 +156,8 @@ pub fn Study.verdict(self) -> Verdict {
   }
 
   if @mold.fates.has(:trapped) { return :locks }
+
+  // The views are finer than the samples, so they may find an undercut that lies between them.
   shows_red = @views.any(view => view.pixels.any(pixel => pixel?.fate == :trapped))
-  if shows_red { :locks_between_samples } else { :releases }
+  if shows_red { :locks } else { :releases }
 }

@@ -6,19 +6,20 @@ const dimpled_ball = "sphere 0,0,0,20\ncut sphere 13,-15,2,1.5"
 test "a dimple that only the views find still locks the mold" {
   model = description.parse(dimpled_ball)
   studied = Study(mold.plan(model, samples.spread(model, 3), 4), 2, 3)
-  expect studied.verdict() == :locks_between_samples
-  expect report.headline(studied).starts_with("The mold locks: with 2 pieces, a spot between")
+  expect studied.verdict() == :locks and not studied.mold.fates.has(:trapped)
 }
 
 test "planning again adds a piece for an undercut between the samples, if the limit allows it" {
   set_time_limit(120s)
   model = description.parse("{dimpled_ball}\ncut tube 0,0,-20,8 0,0,20,8")
   grid = samples.spread(model, 6)
-  expect Study(mold.plan(model, grid, 3), 2, 6).verdict() == :locks_between_samples
+  first = Study(mold.plan(model, grid, 3), 2, 6)
+  expect first.verdict() == :locks and not first.mold.fates.has(:trapped)
   for (max_pieces, verdict) in [(2, Verdict.locks), (3, Verdict.releases)] {
     studied = examine(model, max_pieces, 2, 6) else panic("it has a surface")
     expect studied.mold.samples.size > grid.size
     expect studied.verdict() == verdict and studied.mold.pieces.size == max_pieces
+    expect report.full_text(studied).contains("\nUndercut") == (verdict == :locks)
   }
 }
 
