@@ -167,6 +167,23 @@ test "more pulls than --pieces allows are refused, with no report and no picture
   })
 }
 
+test "an option that's given twice is refused, with no report and no picture" with scenarios {
+  with_tool(() => {
+    for (options, name) in [
+      ("--pulls front --pulls back --pieces 2", "--pulls"),
+      ("--pieces 2 --draft 3 --pieces=3", "--pieces"),
+      ("--draft=2 --draft=2", "--draft"),
+      ("--detail 2", "--detail"),
+    ] {
+      outcome = run_command("--detail 3 ball out {options}")
+      expect outcome.exit_code == 2 and outcome.stdout == ""
+      expect outcome.stderr.contains("{name} was given twice")
+    }
+
+    expect read_file("out") is none
+  })
+}
+
 test "the picture gives named pulls in the usual words" with scenarios {
   with_tool(() => {
     expect run_command("ball out --detail 3 --pulls 217/-20,37/20 --pieces 2").exit_code == 0
