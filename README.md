@@ -25,7 +25,7 @@ models/teapot.txt needs four pieces, and models/hen.txt locks. Each takes 5 to 2
 | `--draft N` | 2 | Hatch walls that slope from their pull by fewer degrees than this |
 | `--detail N` | 80 | Samples across the model's longest side, up to 500. Time goes by its square, and 500 can take about 1 GB |
 
-It exits with 0 if the mold releases, 1 if it locks, 2 for bad input, and 3 if it can't write its output.
+It exits with 0 if the mold releases, 1 if it locks, 2 for bad input, and 3 if it can't write its output. An option that's given twice is bad input, so list all your pulls in one `--pulls`.
 
 The picture may be a new file of any name, or `/dev/null`. It replaces an ordinary file only if that file's name ends in `.svg`, in any case of letters, and it isn't the model. Any other is refused as bad input, and left as it was. For a symbolic link, the name that counts is that of the file that it leads to.
 

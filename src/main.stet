@@ -139,7 +139,7 @@ fn main() -> u8 {
   claim (result == 0) == any run(_) returned studied { studied.frees_every_spot() }
   claim (result == 1) == any run(_) returned studied { not studied.frees_every_spot() }
 
-  options = cli.read<Options>("mold-release") catch e { return cli.report(e) }
+  options = cli.read<Options>("mold-release", reject_repeats: true) catch e { return cli.report(e) }
   studied = run(options) catch failure {
     return io.report(failure.exit_code, "mold-release: {system.unquoted_line(failure.message)}")
   }
