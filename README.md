@@ -184,7 +184,7 @@ test/reference.stet is a slow, plain model of the clay, with exact curves. It sh
 | Spreading the samples, the areas (which are estimates), the draft, and grouping undercuts | Shapes that were worked out by hand |
 | The options, the refusals, the legend and the rest of the report | Examples |
 
-The gate doesn't run slow/largest.sh, which tries the most detail and pieces. Run it in an empty folder, with `PROGRAM` set to the built program.
+The gate doesn't run slow/largest.sh, which tries the most detail and pieces, or slow/specks.sh, which plans a mug five more times at the default detail. Run them in an empty folder, with `PROGRAM` set to the built program.
 
 ### What it can miss
 - An overhang of up to about 1/1,500 of the model's size, which is 0.07 mm on a 100 mm pot. Clay that a cut only just removes may still count toward that size. Curves are followed to within 1/4,000 of their own shape's size, so a `~` on a shape or a cut that's far larger than the model is coarser.
