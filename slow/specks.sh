@@ -1,10 +1,6 @@
 #!/bin/sh
 # Tests that the mug of test/specks.sh also releases at the default detail.
 set -eu
+mug=$(dirname "$0")/../test/specked_mug.txt
 
-cat > mug << END
-turn 27,3 26,0 32,0 ~49,45 33,90
-tube 31.9,-7.4,41,4 ~62.1,-14.4,45,4 ~62.1,-14.4,15,4 31.9,-7.4,17,4
-END
-
-"$PROGRAM" mug picture.svg --pieces 8
+"$PROGRAM" "$mug" picture.svg --pieces 8

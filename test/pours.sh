@@ -1,23 +1,11 @@
 #!/bin/sh
 # Tests the built program's whole reports, for pots with pouring openings.
 set -eu
-
-# Takes the exit code, the options and then the model's lines, and reads the report from standard
-# input.
-expect_report() {
-  expected_code=$1
-  options=$2
-  shift 2
-  printf '%s\n' "$@" | tee model
-  code=0
-  "$PROGRAM" model picture.svg $options < /dev/null > out || code=$?
-  diff - out
-  [ "$code" = "$expected_code" ]
-  python3 -c 'import xml.dom.minidom as xml; xml.parse("picture.svg")'
-}
+. "$(dirname "$0")/helpers.sh"
 
 # A tumbler
-expect_report 0 '--detail 20' 'turn 28,0 40,110' 'pour up 40,110' << END
+write_model 'turn 28,0 40,110' 'pour up 40,110'
+expect_report 0 --detail 20 << END
 The mold releases in 1 piece.
 
 Piece  Pull                Takes  Only it frees  Under 2° draft
@@ -28,8 +16,9 @@ line 2   up     5,112 mm²    0 mm²
 END
 
 # A mug on a foot ring
-expect_report 0 '--detail 20' 'turn 22,4 24,0 30,0 30,6 45,40 36,90' 'pour up 36,90' \
-  'blend 5' 'tube 36,0,72,6 70,0,66,5 68,0,36,5 42,0,28,6' << END
+write_model 'turn 22,4 24,0 30,0 30,6 45,40 36,90' 'pour up 36,90' 'blend 5' \
+  'tube 36,0,72,6 70,0,66,5 68,0,36,5 42,0,28,6'
+expect_report 0 --detail 20 << END
 The mold releases in 3 pieces.
 
 Piece  Pull                Takes  Only it frees  Under 2° draft
@@ -42,8 +31,8 @@ line 2   up     4,035 mm²    0 mm²
 END
 
 # A basket, whose handle covers some of its mouth
-expect_report 0 '--detail 20' 'turn 30,0 45,50' \
-  'tube -42,0,44,4 -30,0,80,4 30,0,80,4 42,0,44,4' 'pour up 45,50' << END
+write_model 'turn 30,0 45,50' 'tube -42,0,44,4 -30,0,80,4 30,0,80,4 42,0,44,4' 'pour up 45,50'
+expect_report 0 --detail 20 << END
 The mold releases in 2 pieces.
 
 Piece  Pull              Takes  Only it frees  Under 2° draft
@@ -55,7 +44,8 @@ line 3   up     5,459 mm²  571 mm²
 END
 
 # A pot that's poured through a dovetail under its foot
-expect_report 1 '--detail 17 --pieces 2' 'turn 20,4 14,0 40,0 36,60' 'pour down 20,4' << END
+write_model 'turn 20,4 14,0 40,0 36,60' 'pour down 20,4'
+expect_report 1 --detail 17 --pieces 2 << END
 The mold locks: with 2 pieces, 1,114 mm² is trapped in 1 undercut.
 
 Piece  Pull                                             Takes  Only it frees  Under 2° draft
@@ -70,8 +60,9 @@ Undercut       Area  Near x,y,z
 END
 
 # Two necks
-expect_report 0 '--detail 20' '# Two necks' 'pour up at -22,0,20 12,30' 'turn 40,0 46,20' \
-  'turn at -22,0,20 10,-2 12,30' 'turn at 22,0,20 10,-2 12,24' 'pour up at 22,0,20 8,25.5' << END
+write_model '# Two necks' 'pour up at -22,0,20 12,30' 'turn 40,0 46,20' \
+  'turn at -22,0,20 10,-2 12,30' 'turn at 22,0,20 10,-2 12,24' 'pour up at 22,0,20 8,25.5'
+expect_report 0 --detail 20 << END
 The mold releases in 2 pieces.
 
 Piece  Pull               Takes  Only it frees  Under 2° draft
@@ -84,8 +75,8 @@ line 6   up     169 mm²    0 mm²
 END
 
 # No detail leaves a sliver at the rim.
-printf 'turn 28,0 40,110\npour up 40,110\n' > tumbler
+write_model 'turn 28,0 40,110' 'pour up 40,110'
 for detail in 1 2 3 5 8 11 13 17 22 37; do
-  "$PROGRAM" tumbler picture.svg --detail "$detail" > out
+  "$PROGRAM" model picture.svg --detail "$detail" > out
   grep -F 'The mold releases in 1 piece.' out
 done

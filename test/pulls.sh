@@ -1,27 +1,11 @@
 #!/bin/sh
 # Tests the built program's whole reports, for molds that start from the potter's own pulls.
 set -eu
+. "$(dirname "$0")/helpers.sh"
 
-# Takes the exit code, the model's file and then the options, and reads the report from standard
-# input.
-expect_report() {
-  expected_code=$1
-  shift
-  echo "$*"
-  code=0
-  "$PROGRAM" "$@" picture.svg --detail 20 < /dev/null > out 2> notes || code=$?
-  cat notes
-  diff - out
-  [ "$code" = "$expected_code" ]
-  python3 -c 'import xml.dom.minidom as xml; xml.parse("picture.svg")'
-}
-
-cat > tumbler << END
-turn 28,0 40,110
-pour up 40,110
-END
-
-expect_report 0 tumbler --pulls left,right << END
+# A tumbler
+write_model 'turn 28,0 40,110' 'pour up 40,110'
+expect_report 0 --detail 20 --pulls left,right << END
 The mold releases in 2 pieces.
 
 Piece  Pull               Takes  Only it frees  Under 2° draft
@@ -33,7 +17,7 @@ line 2   up     5,112 mm²    0 mm²
 END
 
 # Straight down frees as much as the back does, but would leave the front nothing to do.
-expect_report 0 tumbler --pulls front << END
+expect_report 0 --detail 20 --pulls front << END
 The mold releases in 2 pieces.
 
 Piece  Pull               Takes  Only it frees  Under 2° draft
@@ -45,7 +29,7 @@ line 2   up     5,112 mm²    0 mm²
 END
 [ ! -s notes ]
 
-expect_report 0 tumbler --pulls up --pieces 2 << END
+expect_report 0 --detail 20 --pulls up --pieces 2 << END
 The mold releases in 1 piece.
 
 Piece  Pull                Takes  Only it frees  Under 2° draft
@@ -56,12 +40,9 @@ line 2   up     5,112 mm²    0 mm²
 END
 grep -qF '(straight up) is left out' notes
 
-cat > ringed_bowl << END
-turn 20,8 21,0 30,0 60,50
-pour up 60,50
-END
-
-expect_report 0 ringed_bowl --pulls front,back << END
+# A bowl on a foot ring
+write_model 'turn 20,8 21,0 30,0 60,50' 'pour up 60,50'
+expect_report 0 --detail 20 --pulls front,back << END
 The mold releases in 1 piece.
 
 Piece  Pull                Takes  Only it frees  Under 2° draft
@@ -73,14 +54,10 @@ END
 grep -qF '(to the front) is left out' notes
 grep -qF '(to the back) is left out' notes
 
-cat > mug << END
-turn 22,4 24,0 30,0 30,6 45,40 36,90
-pour up 36,90
-blend 5
-tube 36,0,72,6 70,0,66,5 68,0,36,5 42,0,28,6
-END
-
-expect_report 1 mug --pulls front,back --pieces 2 << END
+# A mug on a foot ring
+write_model 'turn 22,4 24,0 30,0 30,6 45,40 36,90' 'pour up 36,90' 'blend 5' \
+  'tube 36,0,72,6 70,0,66,5 68,0,36,5 42,0,28,6'
+expect_report 1 --detail 20 --pulls front,back --pieces 2 << END
 The mold locks: with 2 pieces, 2,175 mm² is trapped in 1 undercut.
 
 Piece  Pull               Takes  Only it frees  Under 2° draft
@@ -94,7 +71,7 @@ Undercut       Area  Near x,y,z
 1         2,175 mm²  2,-1,4
 END
 
-expect_report 0 mug --pulls down,back << END
+expect_report 0 --detail 20 --pulls down,back << END
 The mold releases in 3 pieces.
 
 Piece  Pull                Takes  Only it frees  Under 2° draft
@@ -106,16 +83,10 @@ Opening  Faces       Open  Covered
 line 2   up     4,035 mm²    0 mm²
 END
 
-cat > bowl << END
-turn 20,12 46,34 50,70
-pour up 50,70
-blend 5
-tube 25,0,22,8 32,0,4,5
-tube -12.5,21.65,22,8 -16,27.7,4,5
-tube -12.5,-21.65,22,8 -16,-27.7,4,5
-END
-
-expect_report 0 bowl --pulls 30,150,270 << END
+# A bowl on three feet
+write_model 'turn 20,12 46,34 50,70' 'pour up 50,70' 'blend 5' 'tube 25,0,22,8 32,0,4,5' \
+  'tube -12.5,21.65,22,8 -16,27.7,4,5' 'tube -12.5,-21.65,22,8 -16,-27.7,4,5'
+expect_report 0 --detail 20 --pulls 30,150,270 << END
 The mold releases in 3 pieces.
 
 Piece  Pull                                     Takes  Only it frees  Under 2° draft
@@ -127,12 +98,9 @@ Opening  Faces       Open  Covered
 line 2   up     7,555 mm²    0 mm²
 END
 
-cat > pitted_ball << END
-sphere 0,0,0,30
-cut tube 2.83,-3.75,1.71,7 19.79,-26.27,11.97,8
-END
-
-expect_report 0 pitted_ball --pulls 37/20,217/-20 << END
+# A ball with a pit
+write_model 'sphere 0,0,0,30' 'cut tube 2.83,-3.75,1.71,7 19.79,-26.27,11.97,8'
+expect_report 0 --detail 20 --pulls 37/20,217/-20 << END
 The mold releases in 2 pieces.
 
 Piece  Pull                                            Takes  Only it frees  Under 2° draft
@@ -140,11 +108,9 @@ A      to the front, 37° toward the right, 20° up  6,792 mm²      6,619 mm² 
 B      to the back, 37° toward the left, 20° down  5,645 mm²      5,471 mm²         184 mm²
 END
 
-cat > drum << END
-turn 30,0 30,60
-END
-
-expect_report 0 drum --pulls down,up << END
+# A drum
+write_model 'turn 30,0 30,60'
+expect_report 0 --detail 20 --pulls down,up << END
 The mold releases in 2 pieces.
 
 Piece  Pull               Takes  Only it frees  Under 2° draft

@@ -1,21 +1,12 @@
 #!/bin/sh
 # Tests the built program's whole reports, for pots with a blend near a recess.
 set -eu
-
-# Takes the exit code and then the model's lines, and reads the report from standard input.
-expect_report() {
-  expected_code=$1
-  shift
-  printf '%s\n' "$@" | tee model
-  code=0
-  "$PROGRAM" model picture.svg --detail 20 < /dev/null > out || code=$?
-  diff - out
-  [ "$code" = "$expected_code" ]
-}
+. "$(dirname "$0")/helpers.sh"
 
 # A goblet with a hollow foot
-expect_report 0 'turn 35,0 33,6 8,14' 'cut turn 28,0 24,4' 'blend 10' \
-  'tube 0,0,14,7 0,0,60,7' 'turn 7,55 ~38,65 40,120' << END
+write_model 'turn 35,0 33,6 8,14' 'cut turn 28,0 24,4' 'blend 10' 'tube 0,0,14,7 0,0,60,7' \
+  'turn 7,55 ~38,65 40,120'
+expect_report 0 --detail 20 << END
 The mold releases in 3 pieces.
 
 Piece  Pull                Takes  Only it frees  Under 2° draft
@@ -25,8 +16,9 @@ C      straight down   2,818 mm²      2,818 mm²           0 mm²
 END
 
 # A sugar bowl with a lid seat
-expect_report 0 'turn 30,0 ~55,30 42,70' 'cut turn 35,64 37,70' 'blend 6' \
-  'tube 44,0,62,5 58,0,64,4' 'tube -44,0,62,5 -58,0,64,4' << END
+write_model 'turn 30,0 ~55,30 42,70' 'cut turn 35,64 37,70' 'blend 6' 'tube 44,0,62,5 58,0,64,4' \
+  'tube -44,0,62,5 -58,0,64,4'
+expect_report 0 --detail 20 << END
 The mold releases in 3 pieces.
 
 Piece  Pull               Takes  Only it frees  Under 2° draft
@@ -36,8 +28,8 @@ C      straight up    5,212 mm²      5,212 mm²           0 mm²
 END
 
 # A sunken lid with a knob
-expect_report 0 'turn 36,0 45,14' 'cut turn 28,8 34,14' 'blend 6' \
-  'tube 0,0,10,6 0,0,26,4' << END
+write_model 'turn 36,0 45,14' 'cut turn 28,8 34,14' 'blend 6' 'tube 0,0,10,6 0,0,26,4'
+expect_report 0 --detail 20 << END
 The mold releases in 2 pieces.
 
 Piece  Pull               Takes  Only it frees  Under 2° draft
@@ -46,8 +38,8 @@ B      straight down  8,080 mm²      8,080 mm²           0 mm²
 END
 
 # The same lid, with its cut ending just above the rim
-expect_report 0 'turn 36,0 45,14' 'cut turn 28,8 34.5,14.5' 'blend 6' \
-  'tube 0,0,10,6 0,0,26,4' << END
+write_model 'turn 36,0 45,14' 'cut turn 28,8 34.5,14.5' 'blend 6' 'tube 0,0,10,6 0,0,26,4'
+expect_report 0 --detail 20 << END
 The mold releases in 2 pieces.
 
 Piece  Pull               Takes  Only it frees  Under 2° draft
@@ -56,8 +48,9 @@ B      straight down  8,080 mm²      8,080 mm²           0 mm²
 END
 
 # A real dovetail
-expect_report 1 'turn 35,0 33,6 8,14' 'cut turn 20,0 26,4' 'blend 10' \
-  'tube 0,0,14,7 0,0,60,7' 'turn 7,55 ~38,65 40,120' << END
+write_model 'turn 35,0 33,6 8,14' 'cut turn 20,0 26,4' 'blend 10' 'tube 0,0,14,7 0,0,60,7' \
+  'turn 7,55 ~38,65 40,120'
+expect_report 1 --detail 20 << END
 The mold locks: with 4 pieces, 88 mm² is trapped in 1 undercut.
 
 Piece  Pull                                               Takes  Only it frees  Under 2° draft
@@ -71,8 +64,9 @@ Undercut    Area  Near x,y,z
 END
 
 # A hollow that stops short of the surface
-expect_report 1 'turn 35,0 33,6 8,14' 'cut turn 27.5,0.5 24,4' 'blend 10' \
-  'tube 0,0,14,7 0,0,60,7' 'turn 7,55 ~38,65 40,120' << END
+write_model 'turn 35,0 33,6 8,14' 'cut turn 27.5,0.5 24,4' 'blend 10' 'tube 0,0,14,7 0,0,60,7' \
+  'turn 7,55 ~38,65 40,120'
+expect_report 1 --detail 20 << END
 The mold locks: with 2 pieces, 5,264 mm² is trapped in 1 undercut.
 
 Piece  Pull               Takes  Only it frees  Under 2° draft
@@ -84,8 +78,9 @@ Undercut       Area  Near x,y,z
 END
 
 # A lid with a blended ring cut around its knob
-expect_report 0 'turn 36,0 45,14' 'blend 4' 'tube 0,0,10,7 0,0,26,4' 'blend 3' \
-  'cut turn 14,14 16,8 28,8 34,14' << END
+write_model 'turn 36,0 45,14' 'blend 4' 'tube 0,0,10,7 0,0,26,4' 'blend 3' \
+  'cut turn 14,14 16,8 28,8 34,14'
+expect_report 0 --detail 20 << END
 The mold releases in 2 pieces.
 
 Piece  Pull               Takes  Only it frees  Under 2° draft
@@ -94,8 +89,8 @@ B      straight down  8,176 mm²      8,176 mm²           0 mm²
 END
 
 # A cup of two shapes, with a soft recess that stops short of their seam
-expect_report 0 'turn 30,0 32,8' 'turn 32,8 50,80' 'pour up 50,80' 'blend 5' \
-  'cut turn 25,-10 21,4' << END
+write_model 'turn 30,0 32,8' 'turn 32,8 50,80' 'pour up 50,80' 'blend 5' 'cut turn 25,-10 21,4'
+expect_report 0 --detail 20 << END
 The mold releases in 1 piece.
 
 Piece  Pull                Takes  Only it frees  Under 2° draft
@@ -106,8 +101,9 @@ line 3   up     7,725 mm²    0 mm²
 END
 
 # Two shapes that overlap a little, with a soft recess that crosses their seam
-expect_report 0 'turn 28,0 32,10' 'turn 36,9.5 50,80' 'pour up 50,80' 'blend 5' \
-  'cut turn 25,-10 18,16' << END
+write_model 'turn 28,0 32,10' 'turn 36,9.5 50,80' 'pour up 50,80' 'blend 5' \
+  'cut turn 25,-10 18,16'
+expect_report 0 --detail 20 << END
 The mold releases in 1 piece.
 
 Piece  Pull                Takes  Only it frees  Under 2° draft

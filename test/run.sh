@@ -1,6 +1,7 @@
 #!/bin/sh
 # Tests the output and exit codes of the built program, $PROGRAM. It runs in an empty folder.
 set -eu
+. "$(dirname "$0")/helpers.sh"
 models=$(dirname "$0")/../models
 
 # Runs the program, and checks its exit code and how its output begins.
@@ -18,5 +19,5 @@ expect_run() {
 
 expect_run 0 'releases in 3 pieces' "$models/mug.txt"
 expect_run 0 'releases in 4 pieces' "$models/teapot.txt"
-python3 -c 'import xml.dom.minidom as xml; xml.parse("picture.svg")'
+expect_well_formed_picture
 expect_run 2 'no such file or folder' missing
