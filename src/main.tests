@@ -86,6 +86,22 @@ test "bad input is refused" with scenarios {
   })
 }
 
+test "a model with no surface gets no report and no picture" with scenarios {
+  with_tool(() => {
+    outcome = run_command("air out.svg --detail 20")
+    expect outcome.exit_code == 2 and outcome.stdout == "" and outcome.stderr.contains("no surface")
+    expect read_file("out.svg") is none
+  })
+}
+
+test "a picture that can't be saved is named, and no report is printed" with scenarios {
+  with_tool(() => {
+    outcome = run_command("ball missing/mold.svg --detail 5")
+    expect outcome.exit_code == 3 and outcome.stdout == ""
+    expect outcome.stderr.contains("missing/mold.svg") and read_file("missing/mold.svg") is none
+  })
+}
+
 test "a ~ on an end is refused, with no report and no picture" with scenarios {
   reason = "an end has no corner to round, so the first and last points can't have a ~"
   with_tool(() => {

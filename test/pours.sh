@@ -74,6 +74,18 @@ line 2   up     466 mm²    0 mm²
 line 6   up     169 mm²    0 mm²
 END
 
+# A beaker whose lines end in CR, with a draft that isn't a whole number
+printf '# A beaker\rturn 28,0 34,40 36,100 # nearly upright\rpour up 36,100\r' > model
+expect_report 0 --detail 20 --draft 2.5 << END
+The mold releases in 1 piece.
+
+Piece  Pull                Takes  Only it frees  Under 2.5° draft
+A      straight down  23,474 mm²     23,474 mm²        13,085 mm²
+
+Opening  Faces       Open  Covered
+line 3   up     4,025 mm²    0 mm²
+END
+
 # No detail leaves a sliver at the rim.
 write_model 'turn 28,0 40,110' 'pour up 40,110'
 for detail in 1 2 3 5 8 11 13 17 22 37; do

@@ -117,3 +117,32 @@ Piece  Pull               Takes  Only it frees  Under 2° draft
 A      straight down  8,390 mm²      2,790 mm²       5,593 mm²
 B      straight up    8,426 mm²      2,790 mm²       5,629 mm²
 END
+
+# A tumbler, with one pull that's named in two ways
+write_model 'turn 28,0 40,110' 'pour up 40,110'
+expect_report 0 --detail 20 --pulls front,0,back --pieces 3 << END
+The mold releases in 2 pieces.
+
+Piece  Pull               Takes  Only it frees  Under 2° draft
+A      to the front  13,026 mm²     11,546 mm²       1,480 mm²
+B      to the back   13,118 mm²     11,500 mm²       1,565 mm²
+
+Opening  Faces       Open  Covered
+line 2   up     5,112 mm²    0 mm²
+END
+grep -qF 'entry 2 of --pulls (to the front) is left out' notes
+
+# A dish, whose only pull frees nothing
+write_model 'turn 10,0 40,10' 'pour up 40,10'
+expect_report 1 --detail 20 --pulls up --pieces 1 << END
+The mold locks: with 0 pieces, 5,118 mm² is trapped in 1 undercut.
+
+Piece  Pull  Takes  Only it frees  Under 2° draft
+
+Opening  Faces       Open  Covered
+line 2   up     4,880 mm²    0 mm²
+
+Undercut       Area  Near x,y,z
+1         5,118 mm²  0,0,0
+END
+grep -qF '(straight up) is left out' notes

@@ -112,3 +112,16 @@ A      straight down  25,762 mm²     25,762 mm²           0 mm²
 Opening  Faces       Open  Covered
 line 3   up     7,769 mm²    0 mm²
 END
+
+# A cup of three shapes, one of which is lifted by `at`, with a soft recess
+write_model 'turn 30,0 32,8' 'turn at 0,0,8 32,0 40,30' 'turn 40,38 50,80' 'pour up 50,80' \
+  'blend 5' 'cut turn 25,-10 21,4'
+expect_report 0 --detail 20 << END
+The mold releases in 1 piece.
+
+Piece  Pull                Takes  Only it frees  Under 2° draft
+A      straight down  23,791 mm²     23,791 mm²           0 mm²
+
+Opening  Faces       Open  Covered
+line 4   up     7,769 mm²    0 mm²
+END
