@@ -44,12 +44,12 @@ pub spec fn Reach.frees_as_much(self, chosen: [Size], others: [Size]) -> Bool {
   }
 }
 
-// Picks greedily from nothing, and again after each opening, because the pull that frees the most
-// by itself often belongs to no good mold. An opening that's kept whole wins a tie, so that its
-// pulls come first.
-pub fn Reach.choose(self, openings: [List<Size>], limit: Size) -> List<Size> {
-  require every opening in openings {
-    every pull in opening { pull < @frees.size }
+// Picks greedily from nothing, and again from each start, which is a list of first picks, because
+// the pull that frees the most by itself often belongs to no good mold. A start that's kept whole
+// wins a tie, so that its pulls come first.
+pub fn Reach.choose(self, starts: [List<Size>], limit: Size) -> List<Size> {
+  require every start in starts {
+    every pull in start { pull < @frees.size }
   }
 
   claim @has_pulls(result) and result.size <= limit
@@ -57,18 +57,18 @@ pub fn Reach.choose(self, openings: [List<Size>], limit: Size) -> List<Size> {
   claim result.size == limit or @frees_all_it_can(result)
 
   var best = @complete([], limit)
-  for opening in openings {
-    if opening.size > limit { continue }
-    chosen = @complete(opening, limit)
+  for start in starts {
+    if start.size > limit { continue }
+    chosen = @complete(start, limit)
     (cost, best_cost) = (@cost(chosen), @cost(best))
-    is_whole = chosen.first_items(opening.size) == opening[..]
+    is_whole = chosen.first_items(start.size) == start[..]
     if cost < best_cost or (cost == best_cost and is_whole) { best = chosen }
   }
 
   best
 }
 
-// Starts from the potter's own pulls, and tries no other opening.
+// Starts from the potter's own pulls, and tries no other start.
 pub fn Reach.choose_after_named(self, limit: Size) -> List<Size> {
   require @named <= limit
   claim @has_pulls(result) and result.size <= limit
@@ -88,19 +88,19 @@ const most_picks = 8
 
 // Keeps adding the pull that frees the most new area, and returns the last choice that fitted the
 // limit. It looks past the limit, since a later pull may make room by replacing earlier ones.
-fn Reach.complete(self, opening: [Size], limit: Size) -> List<Size> {
-  proved require @has_pulls(opening) and opening.size <= limit
+fn Reach.complete(self, start: [Size], limit: Size) -> List<Size> {
+  proved require @has_pulls(start) and start.size <= limit
   claim @has_pulls(result) and result.size <= limit
   claim @needs_each(result)
   claim result.size == limit or @frees_all_it_can(result)
-  claim @frees_as_much(result, opening)
-  claim if @needs_each(opening) and @frees_all_it_can(opening) { result == opening }
+  claim @frees_as_much(result, start)
+  claim if @needs_each(start) and @frees_all_it_can(start) { result == start }
 
-  var chosen = @without_spares(opening)
+  var chosen = @without_spares(start)
   var fitting = copy chosen
   while chosen.size < max(limit, most_picks) {
     invariant if chosen.size <= limit { fitting == chosen } else { fitting.size == limit }
-    invariant @frees_as_much(chosen, opening) and @frees_as_much(fitting, opening)
+    invariant @frees_as_much(chosen, start) and @frees_as_much(fitting, start)
 
     next = @best_addition(chosen) else break
 

@@ -23,7 +23,7 @@ test "a first pick that later ones make useless is dropped, and its place is use
   expect reach.choose([], 3) == [1, 2, 3]
 }
 
-test "an opening wins only if it does no worse than plain greed" {
+test "a start wins only if it does no worse than plain greed" {
   reach = reach_of([".xxxx.", "xxx...", "...xxx", "x.....", ".....x"])
   expect reach.choose([[3, 4]], 2) == [1, 2]
   expect reach.choose([[1, 3]], 2) == [1, 2]
@@ -31,7 +31,7 @@ test "an opening wins only if it does no worse than plain greed" {
   expect reach.choose([[1, 2]], 1) == [0]
 }
 
-test "an opening that loses a pull doesn't reorder an equally good choice" {
+test "a start that loses a pull doesn't reorder an equally good choice" {
   expect reach_of(["xx..", "..xx", "...x"]).choose([[0, 1], [1, 2]], 4) == [0, 1]
 }
 

@@ -15,13 +15,13 @@ type Mouth { face: Face, overhead: List<Overhead> }
 // also the shape that the recess is sunk in, as when a goblet's bowl is over a groove in its foot.
 type Overhead { step: Step, headroom: F64 }
 
-// `longer` is a cut with its mouths drawn out.
-type Opening { longer: Step, mouths: List<Mouth> }
+// A cut as later blends see it. Its `step` has these mouths drawn out into the distance.
+type LongCut { step: Step, mouths: List<Mouth> }
 
 // Takes a point's distance before and after the cut as it was described. Returns its distance as if
 // the cut ran on past its mouths, but spared the clay that it met there.
-fn Opening.apply(self, point: Vec3, before: F64, after: F64) -> F64 {
-  var distance = @longer.apply(point, before)
+fn LongCut.apply(self, point: Vec3, before: F64, after: F64) -> F64 {
+  var distance = @step.apply(point, before)
   for mouth in @mouths {
     if distance <= after { break }
     distance = min(distance, mouth.distance_to_overhead(point))
@@ -46,7 +46,7 @@ fn height_beyond(face: Face, point: Vec3) -> F64 {
 }
 
 // Returns none unless that step is a cut with a mouth, and a later shape is blended on.
-fn find_opening(steps: [Step], at: Int) -> Opening? {
+fn find_long_cut(steps: [Step], at: Int) -> LongCut? {
   (earlier, cut, later) = (steps[..at], steps[at], steps[at + 1..])
   if cut.action != :cut or not later.any(step => step.action == :add and step.blend > 0) {
     return none
@@ -56,8 +56,8 @@ fn find_opening(steps: [Step], at: Int) -> Opening? {
   mouths =
     cut.shape.level_faces().filter_map(face => find_mouth(face, cut.blend, earlier, later_cuts))
   if mouths.is_empty() { return none }
-  Opening {
-    longer: Step { ..cut, shape: cut.shape.drawn_out(mouths.map(mouth => mouth.face)) },
+  LongCut {
+    step: Step { ..cut, shape: cut.shape.drawn_out(mouths.map(mouth => mouth.face)) },
     mouths,
   }
 }

@@ -8,12 +8,12 @@ import ./study { Study }
 pub fn piece_name(piece: Int) -> Text { "{Char(u8(65 + piece))}" }
 
 // The words that a report has to begin with.
-pub spec fn true_opening(studied: Study) -> Str {
+pub spec fn true_first_words(studied: Study) -> Str {
   if studied.frees_every_spot() { "The mold releases" } else { "The mold locks" }
 }
 
 pub fn headline(studied: Study) -> Text {
-  claim result.starts_with(true_opening(studied))
+  claim result.starts_with(true_first_words(studied))
 
   found = studied.findings
   pieces = found.shares.size.with_noun("piece", "pieces")
@@ -26,7 +26,7 @@ pub fn headline(studied: Study) -> Text {
 }
 
 pub fn full_text(studied: Study) -> Text {
-  claim result.starts_with(true_opening(studied))
+  claim result.starts_with(true_first_words(studied))
   claim studied.findings.undercuts.is_empty() or result.ends_with(undercut_table(studied.findings))
 
   found = studied.findings

@@ -28,11 +28,10 @@ fn Step.join(self, distance: F64, to_shape: F64) -> F64 {
   }
 }
 
-// `openings` has an entry for each step, and is about the mouths of cuts. `pours` is the pouring
-// openings, which play no part in the clay.
+// `long_cuts` has an entry for each step.
 pub type Solid {
   steps: List<Step>,
-  openings: List<Opening?>,
+  long_cuts: List<LongCut?>,
   pub readonly bounds: Bounds,
   pub readonly pours: List<Pour> = [],
 }
@@ -42,7 +41,7 @@ pub fn Solid.new(described: [Step], pours: [Pour] = []) -> Solid {
 
   steps = with_stacks_joined(described)
   var solid = Solid.rough(steps)
-  solid.openings = List.filled_by(steps.size, at => find_opening(steps, at))
+  solid.long_cuts = List.filled_by(steps.size, at => find_long_cut(steps, at))
   solid.shrink_bounds()
   solid.pours = pours
   solid
@@ -74,7 +73,7 @@ fn Step.stacks_on(self, earlier: Step) -> Bool {
   @action == :add and earlier.action == :add and @blend == 0 and @shape.is_on_axis_of(earlier.shape)
 }
 
-// It has loose bounds and no openings.
+// It has loose bounds and no long cuts.
 fn Solid.rough(take steps: List<Step>) -> Solid {
   var bounds = Bounds.empty(), swelling = 0.0
   for step in steps {
@@ -85,7 +84,7 @@ fn Solid.rough(take steps: List<Step>) -> Solid {
     swelling = -smooth_min(-swelling, 0, step.blend)
   }
 
-  Solid { openings: List.filled(steps.size, none), steps, bounds: bounds.grown(swelling) }
+  Solid { long_cuts: List.filled(steps.size, none), steps, bounds: bounds.grown(swelling) }
 }
 
 // Cuts and blends can leave the bounds far larger than the clay, which would make the rays, the
@@ -121,10 +120,10 @@ pub fn Solid.distance(self, point: Vec3) -> F64 {
     if step.is_out_of_reach(point, distance) { continue }
     to_shape = step.shape.distance(point)
 
-    // Openings are slow, and only matter where a later shape is being blended on.
+    // Long cuts are slow, and only matter where a later shape is being blended on.
     is_blending = (distance - to_shape).abs() < step.blend and step.action == :add
-    if is_blending and @openings[..at].any(opening => opening is not none) {
-      return @distance_with_openings(point)
+    if is_blending and @long_cuts[..at].any(long_cut => long_cut is not none) {
+      return @distance_with_long_cuts(point)
     }
 
     distance = step.join(distance, to_shape)
@@ -134,17 +133,19 @@ pub fn Solid.distance(self, point: Vec3) -> F64 {
 }
 
 // `distance` falls to 0 across a flush cut's mouth, though there's no clay there. So shapes blend
-// with `opened` instead. The clay itself only gets the cuts that were described, so an opening
-// can't remove any, even if it has overlooked something that's overhead.
-fn Solid.distance_with_openings(self, point: Vec3) -> F64 {
-  var distance = F64.infinity(), opened = F64.infinity()
+// with `for_blends` instead, which has the long cuts. The clay itself only gets the cuts that were
+// described, so a long cut can't remove any, even if it has overlooked something that's overhead.
+fn Solid.distance_with_long_cuts(self, point: Vec3) -> F64 {
+  var distance = F64.infinity(), for_blends = F64.infinity()
   for at, step in @steps {
-    before = replace(edit opened, step.apply(point, opened))
+    before = replace(edit for_blends, step.apply(point, for_blends))
     match step.action {
-      :add => distance = min(distance, opened)
+      :add => distance = min(distance, for_blends)
       :cut => {
-        distance = if distance == before { opened } else { step.apply(point, distance) }
-        if @openings[at] is some(opening) { opened = opening.apply(point, before, opened) }
+        distance = if distance == before { for_blends } else { step.apply(point, distance) }
+        if @long_cuts[at] is some(long_cut) {
+          for_blends = long_cut.apply(point, before, for_blends)
+        }
       }
     }
   }

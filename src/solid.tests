@@ -37,11 +37,18 @@ fn Step.apply_anywhere(self, point: Vec3, distance: F64) -> F64 {
 test "skipping far shapes changes no distance" (lumps: [Lump; 3], place: Place) {
   model = lumpy(lumps)
   point = place.point()
-  var plain = F64.infinity(), opened = F64.infinity()
+  var plain = F64.infinity(), for_blends = F64.infinity()
   for at, step in model.steps {
-    before = replace(edit opened, step.apply_anywhere(point, opened))
-    if model.openings[at] is some(opening) { opened = opening.apply(point, before, opened) }
-    plain = if step.action == :add { min(plain, opened) } else { step.apply_anywhere(point, plain) }
+    before = replace(edit for_blends, step.apply_anywhere(point, for_blends))
+    if model.long_cuts[at] is some(long_cut) {
+      for_blends = long_cut.apply(point, before, for_blends)
+    }
+
+    plain = if step.action == :add {
+      min(plain, for_blends)
+    } else {
+      step.apply_anywhere(point, plain)
+    }
   }
 
   expect model.distance(point).is_near(plain, 1e-9)
