@@ -1,8 +1,8 @@
-// Reads the potter's description of a model, which has a shape, a blend or a pour on each line.
+// Reads the potter's description of a model, which has a shape, blend or opening on each line.
 import vectors { vec3, vec4 }
 import ./curves { Corner, Point }
 import ./geometry { Ball }
-import ./pours { Pour, Way }
+import ./openings { Opening, Way }
 import ./shapes { Shape }
 import ./solid { Solid, Step }
 
@@ -10,24 +10,24 @@ import ./solid { Solid, Step }
 const min_size = 0.01
 const max_length = 100_000.0
 
-pub table Problem | message: Str {
-  unknown_word    | "expected sphere, tube, turn, cut, blend or pour"
-  bad_sphere      | "a sphere is written: sphere X,Y,Z,RADIUS"
-  bad_tube        | "a tube is written: tube X,Y,Z,RADIUS X,Y,Z,RADIUS ..."
-  bad_turn        | "a turned profile is written: turn [at X,Y,Z] RADIUS,HEIGHT RADIUS,HEIGHT ..."
-  bad_blend       | "a blend is written: blend WIDTH, with a width of 0 or more"
-  bad_cut         | "expected sphere, tube or turn after cut"
-  bad_pour        | "an opening is written: pour up|down [at X,Y,Z] RADIUS,HEIGHT"
-  opposite_pour   | "this opening faces the other way from an earlier one, so the slip would run out"
-  nothing_open    | "this opening has no open sample of its own: check its height, or try more --detail"
-  rounded_end     | "an end has no corner to round, so the first and last points can't have a ~"
-  too_large       | "a length can't be over 100,000 mm"
-  too_thin        | "a radius has to be at least 0.01 mm"
-  negative_radius | "a profile's radius can't be negative"
-  flat_profile    | "a profile needs a radius and a height of at least 0.01 mm"
-  too_fine        | "this shape is too fine to check: it's under a thousandth of the model's size"
-  nothing_to_cut  | "there's no clay to cut yet"
-  no_shapes       | "the model has no shapes"
+pub table Problem  | message: Str {
+  unknown_word     | "expected sphere, tube, turn, cut, blend or pour"
+  bad_sphere       | "a sphere is written: sphere X,Y,Z,RADIUS"
+  bad_tube         | "a tube is written: tube X,Y,Z,RADIUS X,Y,Z,RADIUS ..."
+  bad_turn         | "a turned profile is written: turn [at X,Y,Z] RADIUS,HEIGHT RADIUS,HEIGHT ..."
+  bad_blend        | "a blend is written: blend WIDTH, with a width of 0 or more"
+  bad_cut          | "expected sphere, tube or turn after cut"
+  bad_opening      | "an opening is written: pour up|down [at X,Y,Z] RADIUS,HEIGHT"
+  opposite_opening | "this opening faces the other way from an earlier one, so the slip would run out"
+  nothing_open     | "this opening has no open sample of its own: check its height, or try more --detail"
+  rounded_end      | "an end has no corner to round, so the first and last points can't have a ~"
+  too_large        | "a length can't be over 100,000 mm"
+  too_thin         | "a radius has to be at least 0.01 mm"
+  negative_radius  | "a profile's radius can't be negative"
+  flat_profile     | "a profile needs a radius and a height of at least 0.01 mm"
+  too_fine         | "this shape is too fine to check: it's under a thousandth of the model's size"
+  nothing_to_cut   | "there's no clay to cut yet"
+  no_shapes        | "the model has no shapes"
 }
 
 pub data Mistake { line_number: Int?, problem: Problem }
@@ -37,11 +37,11 @@ pub fn Mistake.message(self) -> Text {
 }
 
 pub fn parse(text: Str) -> Solid {
-  var steps = List<Step>(), line_numbers = List<Int>(), pours = List<Pour>(), blend = 0.0
+  var steps = List<Step>(), line_numbers = List<Int>(), openings = List<Opening>(), blend = 0.0
   for index, line in lines_of(text) {
     (content, _) = line.cut('#')
     words = content.words().list()
-    read_line(words, index + 1, edit steps, edit pours, edit blend) catch problem {
+    read_line(words, index + 1, edit steps, edit openings, edit blend) catch problem {
       fail Mistake { line_number: index + 1, problem }
     }
 
@@ -49,7 +49,7 @@ pub fn parse(text: Str) -> Solid {
   }
 
   if steps.is_empty() { fail Mistake { line_number: none, problem: :no_shapes } }
-  model = Solid(steps, pours)
+  model = Solid(steps, openings)
 
   // Paths start just off the clay, so they could slip past the overhangs of such a shape.
   if steps.find_where(step => step.shape.is_thinner_than(4 * model.tolerance())) is some(at) {
@@ -70,16 +70,16 @@ fn read_line(
   words: [Str],
   line_number: Int,
   edit steps: List<Step>,
-  edit pours: List<Pour>,
+  edit openings: List<Opening>,
   edit blend: F64,
 ) {
   match words {
     [] => {}
     ["blend", ..] => blend = parse_blend(words[1..])
     ["pour", ..] => {
-      pour = parse_pour(words[1..], line_number)
-      if pours.any(earlier => earlier.way != pour.way) { fail Problem.opposite_pour }
-      pours.push(pour)
+      opening = parse_opening(words[1..], line_number)
+      if openings.any(earlier => earlier.way != opening.way) { fail Problem.opposite_opening }
+      openings.push(opening)
     }
     ["cut", ..] => {
       shape = parse_shape(words[1..]) else fail Problem.bad_cut
@@ -100,18 +100,18 @@ fn parse_blend(words: [Str]) -> F64 {
   width
 }
 
-fn parse_pour(words: [Str], line_number: Int) -> Pour {
+fn parse_opening(words: [Str], line_number: Int) -> Opening {
   (facing, base, rim) = match words {
     [facing, "at", base, rim] => (facing, base, rim)
     [facing, rim] => (facing, "0,0,0", rim)
-    else => fail Problem.bad_pour
+    else => fail Problem.bad_opening
   }
 
-  way = Way.from_name(facing) else fail Problem.bad_pour
-  some([x, y, z]) = parse_lengths(base) else fail Problem.bad_pour
-  some([radius, height]) = parse_lengths(rim) else fail Problem.bad_pour
+  way = Way.from_name(facing) else fail Problem.bad_opening
+  some([x, y, z]) = parse_lengths(base) else fail Problem.bad_opening
+  some([radius, height]) = parse_lengths(rim) else fail Problem.bad_opening
   if radius < min_size { fail Problem.too_thin }
-  Pour { line_number, way, center: vec3(x, y, z + height), radius }
+  Opening { line_number, way, center: vec3(x, y, z + height), radius }
 }
 
 // Returns none if the first word isn't the name of a shape.

@@ -62,18 +62,18 @@ test "a mistake is reported with its line" {
     ("turn 0,0 50,50 50,50.01 0,0.01", :too_fine),
     ("turn 30,0 40,50 30,0", :too_fine),
     ("blend -1", :bad_blend),
-    ("pour", :bad_pour),
-    ("pour up", :bad_pour),
-    ("pour 40,110", :bad_pour),
-    ("pour left 40,110", :bad_pour),
-    ("pour up 40", :bad_pour),
-    ("pour up 40,110,0", :bad_pour),
-    ("pour up ~40,110", :bad_pour),
-    ("pour up nan,110", :bad_pour),
-    ("pour up 28,0 40,110", :bad_pour),
-    ("pour up at 1,2,3", :bad_pour),
-    ("pour up at 1,2 40,110", :bad_pour),
-    ("pour at 1,2,3 up 40,110", :bad_pour),
+    ("pour", :bad_opening),
+    ("pour up", :bad_opening),
+    ("pour 40,110", :bad_opening),
+    ("pour left 40,110", :bad_opening),
+    ("pour up 40", :bad_opening),
+    ("pour up 40,110,0", :bad_opening),
+    ("pour up ~40,110", :bad_opening),
+    ("pour up nan,110", :bad_opening),
+    ("pour up 28,0 40,110", :bad_opening),
+    ("pour up at 1,2,3", :bad_opening),
+    ("pour up at 1,2 40,110", :bad_opening),
+    ("pour at 1,2,3 up 40,110", :bad_opening),
     ("pour up 0.009,110", :too_thin),
     ("pour down -40,110", :too_thin),
     ("pour up 100001,110", :too_large),
@@ -97,9 +97,9 @@ test "a mistake is reported with its line" {
 
 test "openings may be on any lines, and leave the samples where they were" {
   model = parse("pour down 0.01,-4\n{every_part}\npour down at 1,2,3 100000,8 # A note")
-  expect model.pours == [
-    Pour { line_number: 1, way: :down, center: vec3(0.0, 0.0, -4.0), radius: 0.01 },
-    Pour { line_number: 9, way: :down, center: vec3(1.0, 2.0, 11.0), radius: 100_000 },
+  expect model.openings == [
+    Opening { line_number: 1, way: :down, center: vec3(0.0, 0.0, -4.0), radius: 0.01 },
+    Opening { line_number: 9, way: :down, center: vec3(1.0, 2.0, 11.0), radius: 100_000 },
   ]
   expect samples.spread(model, 10) == samples.spread(parse(every_part), 10)
 }
@@ -108,7 +108,7 @@ test "an opening can't face the other way from an earlier one" {
   (first, second) = each(("up", "down"), ("down", "up"))
   expect parse("pour {first} 40,110\nturn 28,0 40,110\n\npour {second} 28,0") fails Mistake {
     line_number: some(4),
-    problem: :opposite_pour,
+    problem: :opposite_opening,
   }
 }
 

@@ -2,7 +2,7 @@
 import math
 import ./geometry { Bounds, Vec3 }
 import ./mold { Mold }
-import ./pours { Pour }
+import ./openings { Opening }
 import ./pulls { Pull }
 import ./rays { Spot }
 import ./samples { Sample }
@@ -20,19 +20,19 @@ pub fn is_barely_sloped(spot: Spot, pull: Pull, min_draft: MinDraft) -> Bool {
 // These are areas. `sole` is what no other piece could free.
 pub data Share { pull: Pull, area: F64 = 0, sole: F64 = 0, barely_sloped: F64 = 0 }
 
-// The areas that count for one opening.
-pub data Inlet { pour: Pour, open: F64 = 0, covered: F64 = 0 }
+// The area that counts for one opening, split into what's open and what's covered.
+pub data OpeningArea { opening: Opening, open: F64 = 0, covered: F64 = 0 }
 
 // Trapped samples that lie together. `point` is the one nearest their middle.
 pub data Undercut { area: F64, point: Vec3 }
 
-// There's a share for each piece and an inlet for each opening, in order. The largest undercut is
-// first.
+// The shares and the opening areas are in the order of the pieces and the openings. The largest
+// undercut is first.
 pub data Findings {
   area: F64,
   min_draft: MinDraft,
   shares: List<Share>,
-  inlets: List<Inlet>,
+  opening_areas: List<OpeningArea>,
   undercuts: List<Undercut>,
 }
 
@@ -40,7 +40,7 @@ pub data Findings {
 // trapped.
 pub spec fn Findings.is_of(self, planned: Mold) -> Bool {
   @shares.map(share => share.pull) == planned.pieces
-    and identical(@inlets.map(inlet => inlet.pour), planned.solid.pours)
+    and identical(@opening_areas.map(area => area.opening), planned.solid.openings)
     and @undercuts.is_empty() == not planned.fates.has(:trapped)
 }
 
@@ -51,7 +51,7 @@ pub fn Findings.new(planned: Mold, spacing: F64, min_draft: MinDraft) -> Finding
     area: math.sum_of(planned.samples, sample => sample.area),
     min_draft,
     shares: shares_of(planned, min_draft),
-    inlets: inlets_of(planned),
+    opening_areas: opening_areas_of(planned),
     undercuts: group(trapped_samples(planned), 2 * spacing),
   }
 }
@@ -75,21 +75,17 @@ fn shares_of(planned: Mold, min_draft: MinDraft) -> List<Share> {
   shares
 }
 
-fn inlets_of(planned: Mold) -> List<Inlet> {
-  claim identical(result.map(inlet => inlet.pour), planned.solid.pours)
+fn opening_areas_of(planned: Mold) -> List<OpeningArea> {
+  claim identical(result.map(area => area.opening), planned.solid.openings)
 
-  var inlets = planned.solid.pours.map(pour => Inlet { pour })
+  var areas = planned.solid.openings.map(opening => OpeningArea { opening })
   for at, sample in planned.samples {
-    first = pours.counted_for(planned.solid, sample.spot) else continue
-    edit inlet = inlets[first]
-    if planned.fates[at] == :open {
-      inlet.open += sample.area
-    } else {
-      inlet.covered += sample.area
-    }
+    first = openings.counted_for(planned.solid, sample.spot) else continue
+    edit area = areas[first]
+    if planned.fates[at] == :open { area.open += sample.area } else { area.covered += sample.area }
   }
 
-  inlets
+  areas
 }
 
 pub fn trapped_samples(planned: Mold) -> List<Sample> {

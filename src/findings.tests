@@ -48,8 +48,8 @@ test "a spot counts for its first opening, and for a piece only if it's covered"
   set_time_limit(120s)
   dish = "turn 15,0 20,10\nturn 5,15 5,18\npour up 11,10\npour up 20,10"
   found = findings_of(dish)
-  [middle, around] = found.inlets else panic("expected two openings")
-  expect middle.pour.line_number == 3 and around.pour.line_number == 4
+  [middle, around] = found.opening_areas else panic("expected two openings")
+  expect middle.opening.line_number == 3 and around.opening.line_number == 4
   expect middle.covered > 0 and middle.covered.is_near(mouth_area(dish, 0, 5), 1e-6)
   expect middle.open.is_near(mouth_area(dish, 5, 11), 1e-6)
   expect around.open.is_near(mouth_area(dish, 11, 21), 1e-6) and around.covered == 0

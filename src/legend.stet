@@ -43,7 +43,7 @@ fn mark_entries(found: Findings) -> List<Entry> {
     Entry { symbol: drawing.path("trapped", swatch), text: "Trapped" },
     Entry { symbol: drawing.path("hidden", dots.join("")), text: "Trapped, and out of sight" },
   ]
-  if not found.inlets.is_empty() {
+  if not found.opening_areas.is_empty() {
     entries.push(Entry { symbol: drawing.opening(swatch), text: "Pouring opening" })
   }
 

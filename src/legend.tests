@@ -1,15 +1,15 @@
 import /test/picture { Group }
-import ./findings { Inlet, Share }
+import ./findings { OpeningArea, Share }
 import ./fixtures { origin }
-import ./pours { Pour }
+import ./openings { Opening }
 import ./pulls { Pull }
 
-fn sample_legend(inlets: [Inlet] = []) -> Group {
+fn sample_legend(opening_areas: [OpeningArea] = []) -> Group {
   shares: List<Share> = [
     Share { pull: Pull { bearing: 0, tilt: 90 }, area: 900, sole: 700, barely_sloped: 5 },
     Share { pull: Pull { bearing: 90, tilt: -15 }, area: 80, sole: 0.2, barely_sloped: 6 },
   ]
-  key = Legend(Findings { area: 980, min_draft: 3, shares, inlets, undercuts: [] })
+  key = Legend(Findings { area: 980, min_draft: 3, shares, opening_areas, undercuts: [] })
   picture.read_groups("<g>{key.drawn.xml()}</g>")[0]
 }
 
@@ -35,7 +35,7 @@ test "each mark is beside its own meaning" {
 
 test "there's a row for pouring openings just if the model has one" {
   key = sample_legend([
-    Inlet { pour: Pour { line_number: 2, way: :up, center: origin, radius: 9 } },
+    OpeningArea { opening: Opening { line_number: 2, way: :up, center: origin, radius: 9 } },
   ])
   expect key.labels.min_by(label => key.distance_to("open", label.place))?.text == "Pouring opening"
   expect not sample_legend().labels.any(label => label.text == "Pouring opening")

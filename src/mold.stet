@@ -1,7 +1,7 @@
 // Plans the mold: which pieces it has, and which of them takes each sample.
 import parallel
 import ./cover { Reach }
-import ./pours { is_open }
+import ./openings { is_open }
 import ./pulls { Pull, candidates }
 import ./rays { Spot }
 import ./samples { Sample }
@@ -53,8 +53,9 @@ pub type Mold {
   // An opening never hides an undercut.
   claim every at, sample in @samples {
     if @fates[at] == :open {
-      any pour in @solid.pours {
-        pour.holds(@solid, sample.spot) and rays.is_clear(@solid, sample.spot, pour.way.direction())
+      any opening in @solid.openings {
+        opening.holds(@solid, sample.spot)
+          and rays.is_clear(@solid, sample.spot, opening.way.direction())
       }
     }
   }

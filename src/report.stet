@@ -1,6 +1,6 @@
 // Puts the findings into words.
 import unicode
-import ./findings { Findings, Inlet }
+import ./findings { Findings, OpeningArea }
 import ./geometry { Vec3 }
 import ./pulls { Pull }
 import ./study { Study }
@@ -30,7 +30,7 @@ pub fn full_text(studied: Study) -> Text {
   claim studied.findings.undercuts.is_empty() or result.ends_with(undercut_table(studied.findings))
 
   found = studied.findings
-  openings = if found.inlets.is_empty() { "" } else { "\n{opening_table(found)}" }
+  openings = if found.opening_areas.is_empty() { "" } else { "\n{opening_table(found)}" }
   undercuts = if found.undercuts.is_empty() { "" } else { "\n{undercut_table(found)}" }
   "{headline(studied)}\n\n{piece_table(found)}{openings}{undercuts}"
 }
@@ -54,8 +54,8 @@ fn piece_table(found: Findings) -> Text {
 
 fn opening_table(found: Findings) -> Text {
   var rows: List<List<Text>> = [["Opening", "Faces", "Open", "Covered"]]
-  for Inlet { pour, open, covered } in found.inlets {
-    rows.push(["line {pour.line_number}", pour.way.name, area_text(open), area_text(covered)])
+  for OpeningArea { opening, open, covered } in found.opening_areas {
+    rows.push(["line {opening.line_number}", opening.way.name, area_text(open), area_text(covered)])
   }
 
   unicode.format_table(rows, [:left, :left, :right, :right])

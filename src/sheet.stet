@@ -19,7 +19,12 @@ pub fn render(title: Str, studied: Study) -> Text {
   key = Legend(studied.findings)
   key_top = header_height + 2 * view_size + 40
   height = key_top + key.height
-  styles: Html = if studied.findings.inlets.is_empty() { style } else { "{style}{opening_style}" }
+  styles: Html = if studied.findings.opening_areas.is_empty() {
+    style
+  } else {
+    "{style}{opening_style}"
+  }
+
   page: Html = """
     <svg xmlns='http://www.w3.org/2000/svg' viewBox='0 0 {width} {height}'>
     {styles}

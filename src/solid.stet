@@ -2,7 +2,7 @@
 part mouths
 
 import ./geometry { Bounds, Vec3 }
-import ./pours { Pour }
+import ./openings { Opening }
 import ./shapes { Shape }
 
 pub type Action = add | cut
@@ -33,17 +33,17 @@ pub type Solid {
   steps: List<Step>,
   long_cuts: List<LongCut?>,
   pub readonly bounds: Bounds,
-  pub readonly pours: List<Pour> = [],
+  pub readonly openings: List<Opening> = [],
 }
 
-pub fn Solid.new(described: [Step], pours: [Pour] = []) -> Solid {
+pub fn Solid.new(described: [Step], openings: [Opening] = []) -> Solid {
   require described.any(step => step.action == :add)
 
   steps = with_stacks_joined(described)
   var solid = Solid.rough(steps)
   solid.long_cuts = List.filled_by(steps.size, at => find_long_cut(steps, at))
   solid.shrink_bounds()
-  solid.pours = pours
+  solid.openings = openings
   solid
 }
 

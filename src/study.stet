@@ -2,7 +2,7 @@
 import ./description { Mistake }
 import ./findings { Findings, MinDraft }
 import ./mold { Mold }
-import ./pours
+import ./openings
 import ./pulls { Bearing, Pull, Tilt }
 import ./samples { Detail, Sample }
 import ./solid { Solid }
@@ -42,7 +42,7 @@ pub type Study {
 const max_fresh_replans = 4
 
 spec fn can_pour(model: Solid, surface: [Sample]) -> Bool {
-  every at in 0..model.pours.size { pours.has_open_sample(model, at, surface) }
+  every at in 0..model.openings.size { openings.has_open_sample(model, at, surface) }
 }
 
 // It's the study that was asked for. Planning again may add samples, but never loses one.
@@ -85,9 +85,9 @@ pub fn examine(
 
   var surface = samples.spread(model, detail)
   if surface.is_empty() { return none }
-  for at, pour in model.pours {
-    if not pours.has_open_sample(model, at, surface) {
-      fail Mistake { line_number: pour.line_number, problem: :nothing_open }
+  for at, opening in model.openings {
+    if not openings.has_open_sample(model, at, surface) {
+      fail Mistake { line_number: opening.line_number, problem: :nothing_open }
     }
   }
 

@@ -196,13 +196,13 @@ fn Part.extremes(self) -> List<Vec3> {
   }))
 }
 
-// A pouring opening. `way` is straight up or straight down.
-data Hole { center: Vec3, radius: F64, way: Vec3 }
+// Where slip is poured. `way` is straight up or straight down.
+data Opening { center: Vec3, radius: F64, way: Vec3 }
 
 // A blend may swell the clay past the box from `low` to `high`.
 pub type Clay {
   parts: List<Part>,
-  holes: List<Hole>,
+  openings: List<Opening>,
   low: Vec3,
   high: Vec3,
   swelling: F64,
@@ -245,10 +245,10 @@ pub fn Clay.way_out(self, spot: Vec3) -> Vec3? {
     step => @distance(spot + step) - @distance(spot - step)
   )
   facing = vec3(slopes[0], slopes[1], slopes[2])
-  @holes.first_where(hole => {
-    (spot - hole.center).xy().length() <= hole.radius
-      and (spot.z - hole.center.z).abs() <= 2
-      and facing.dot(hole.way) >= facing.xy().length()
+  @openings.first_where(opening => {
+    (spot - opening.center).xy().length() <= opening.radius
+      and (spot.z - opening.center.z).abs() <= 2
+      and facing.dot(opening.way) >= facing.xy().length()
   })?.way
 }
 
@@ -260,14 +260,14 @@ fn blended(a: F64, b: F64, width: F64) -> F64 {
 
 // The description has to be a valid one.
 pub fn Clay.new(description: Str) -> Clay {
-  var parts = List<Part>(), holes = List<Hole>(), blend = 0.0
+  var parts = List<Part>(), openings = List<Opening>(), blend = 0.0
   for line in description.lines() {
     words = line.cut('#').0.words().list()
     match words {
       [] => {}
       ["blend", width] => blend = read_point(width).x
-      ["pour", way, "at", base, rim] => holes.push(read_hole(way, base, rim))
-      ["pour", way, rim] => holes.push(read_hole(way, "0,0,0", rim))
+      ["pour", way, "at", base, rim] => openings.push(read_opening(way, base, rim))
+      ["pour", way, rim] => openings.push(read_opening(way, "0,0,0", rim))
       ["cut", ..] => parts.push(read_part(words[1..], true, blend))
       else => parts.push(read_part(words, false, blend))
     }
@@ -281,11 +281,11 @@ pub fn Clay.new(description: Str) -> Clay {
     swelling += part.blend / 4
   }
 
-  Clay { parts: with_stacks(parts), holes, low, high, swelling }
+  Clay { parts: with_stacks(parts), openings, low, high, swelling }
 }
 
-fn read_hole(way: Str, base: Str, rim: Str) -> Hole {
-  Hole {
+fn read_opening(way: Str, base: Str, rim: Str) -> Opening {
+  Opening {
     center: read_point(base).xyz() + vec3(0.0, 0.0, read_point(rim).y),
     radius: read_point(rim).x,
     way: vec3(0.0, 0.0, if way == "down" { -1.0 } else { 1.0 }),

@@ -17,13 +17,13 @@ fn Way.degrees_from(self, normal: Vec3) -> F64 {
 }
 
 // A level circle that faces up or down. The report knows it by its line in the description.
-pub data Pour { line_number: Int, way: Way, center: Vec3, radius: F64 }
+pub data Opening { line_number: Int, way: Way, center: Vec3, radius: F64 }
 
 const max_height_gap = 2.0
 const max_degrees = 45.0
 
 // Whether the spot lies in this opening, be it open or covered.
-pub fn Pour.holds(self, solid: Solid, spot: Spot) -> Bool {
+pub fn Opening.holds(self, solid: Solid, spot: Spot) -> Bool {
   // Without the slack, surface that's exactly at a limit would be left out.
   (offset, slack) = (spot.point - @center, rays.spot_precision(solid))
   if offset.xy().length() > @radius + slack or offset.z.abs() > max_height_gap + slack {
@@ -47,18 +47,18 @@ pub fn Pour.holds(self, solid: Solid, spot: Spot) -> Bool {
 // No plaster touches an open spot.
 pub fn is_open(solid: Solid, spot: Spot) -> Bool {
   // An opening never hides an undercut, and leaves nothing in it to be molded that isn't covered.
-  claim result == any pour in solid.pours {
-    pour.holds(solid, spot) and rays.is_clear(solid, spot, pour.way.direction())
+  claim result == any opening in solid.openings {
+    opening.holds(solid, spot) and rays.is_clear(solid, spot, opening.way.direction())
   }
 
-  solid.pours.any(pour => {
-    pour.holds(solid, spot) and rays.is_clear(solid, spot, pour.way.direction())
+  solid.openings.any(opening => {
+    opening.holds(solid, spot) and rays.is_clear(solid, spot, opening.way.direction())
   })
 }
 
 // A spot counts for the first opening that it lies in.
 pub fn counted_for(solid: Solid, spot: Spot) -> Size? {
-  solid.pours.find_where(pour => pour.holds(solid, spot))
+  solid.openings.find_where(opening => opening.holds(solid, spot))
 }
 
 pub fn has_open_sample(solid: Solid, at: Int, samples: [Sample]) -> Bool {
