@@ -3,9 +3,9 @@
 import math
 
 // `frees[pull][sample]` says whether that sample's path along that pull is clear. The first
-// `named` pulls are the potter's own.
-pub data Reach { areas: List<F64>, frees: List<List<Bool>>, named: Size = 0 }
-  where named <= frees.size and every row in frees { row.size == areas.size }
+// `preferred_count` pulls are preferred: a choice starts from them, and keeps them where it can.
+pub data Reach { areas: List<F64>, frees: List<List<Bool>>, preferred_count: Size = 0 }
+  where preferred_count <= frees.size and every row in frees { row.size == areas.size }
 
 pub spec fn Reach.has_pulls(self, chosen: [Size]) -> Bool {
   every pull in chosen { pull < @frees.size }
@@ -68,20 +68,20 @@ pub fn Reach.choose(self, starts: [List<Size>], limit: Size) -> List<Size> {
   best
 }
 
-// Starts from the potter's own pulls, and tries no other start.
-pub fn Reach.choose_after_named(self, limit: Size) -> List<Size> {
-  require @named <= limit
+// Picks greedily from the preferred pulls, and tries no other start.
+pub fn Reach.choose_after_preferred(self, limit: Size) -> List<Size> {
+  require @preferred_count <= limit
   claim @has_pulls(result) and result.size <= limit
   claim @needs_each(result)
   claim result.size == limit or @frees_all_it_can(result)
-  spec own = @named_pulls()
-  claim @frees_as_much(result, own)
-  claim if @needs_each(own) and @frees_all_it_can(own) { result == own }
+  spec preferred = @preferred_pulls()
+  claim @frees_as_much(result, preferred)
+  claim if @needs_each(preferred) and @frees_all_it_can(preferred) { result == preferred }
 
-  @complete(@named_pulls(), limit)
+  @complete(@preferred_pulls(), limit)
 }
 
-pub fn Reach.named_pulls(self) -> List<Size> { List.filled_by(@named, pull => pull) }
+pub fn Reach.preferred_pulls(self) -> List<Size> { List.filled_by(@preferred_count, pull => pull) }
 
 // Picking goes on to this many pulls whatever the limit, which is the most that a potter can allow.
 const most_picks = 8
@@ -104,8 +104,8 @@ fn Reach.complete(self, start: [Size], limit: Size) -> List<Size> {
 
     next = @best_addition(chosen) else break
 
-    // The potter's own pulls never make way for a pick that there's no room for.
-    if chosen.size >= limit and not @keeps_named(chosen, next) { break }
+    // A preferred pull never makes way for a pick that there's no room for.
+    if chosen.size >= limit and not @keeps_preferred(chosen, next) { break }
     chosen.push(next)
     chosen = @without_spares(chosen)
     if chosen.size <= limit { fitting = chosen }
@@ -126,7 +126,7 @@ fn Reach.without_spares(self, pulls: [Size]) -> List<Size> {
   chosen
 }
 
-// The potter's own pulls go only if no other can, and her last goes first.
+// A preferred pull goes only if no other can, and the last of them goes first.
 fn Reach.find_spare(self, chosen: [Size]) -> Size? {
   proved require @has_pulls(chosen)
   claim if result is some(at) { at < chosen.size } else { @needs_each(chosen) }
@@ -135,11 +135,11 @@ fn Reach.find_spare(self, chosen: [Size]) -> Size? {
   }
 
   for at in 0..chosen.size {
-    if chosen[at] >= @named and @find_own_sample(chosen, at) is none { return at }
+    if chosen[at] >= @preferred_count and @find_own_sample(chosen, at) is none { return at }
   }
 
   for at in reverse 0..chosen.size {
-    if chosen[at] < @named and @find_own_sample(chosen, at) is none { return at }
+    if chosen[at] < @preferred_count and @find_own_sample(chosen, at) is none { return at }
   }
 
   none
@@ -170,16 +170,16 @@ fn Reach.is_own_sample(self, chosen: [Size], at: Size, sample: Size) -> Bool {
   true
 }
 
-// Whether the potter's own pulls would all stay, if this one were added.
-fn Reach.keeps_named(self, chosen: [Size], next: Size) -> Bool {
+// Whether the preferred pulls would all stay, if this one were added.
+fn Reach.keeps_preferred(self, chosen: [Size], next: Size) -> Bool {
   proved require @has_pulls(chosen) and next < @frees.size
 
-  if not chosen.any(pull => pull < @named) { return true }
+  if not chosen.any(pull => pull < @preferred_count) { return true }
   kept = @without_spares(chosen + [next])
-  chosen.all(pull => pull >= @named or kept.has(pull))
+  chosen.all(pull => pull >= @preferred_count or kept.has(pull))
 }
 
-// The pull that frees the most trapped area. Of equals, one that keeps the potter's own comes
+// The pull that frees the most trapped area. Of equals, one that keeps the preferred pulls comes
 // first.
 fn Reach.best_addition(self, chosen: [Size]) -> Size? {
   proved require @has_pulls(chosen)
@@ -193,7 +193,7 @@ fn Reach.best_addition(self, chosen: [Size]) -> Size? {
     gain = math.sum_of(trapped, sample => if row[sample] { @areas[sample] } else { 0.0 })
     may_win = gain > best_gain or (gain == best_gain and not best_keeps)
     if best is not none and not may_win { continue }
-    keeps = @keeps_named(chosen, pull)
+    keeps = @keeps_preferred(chosen, pull)
     if best is none or (gain, keeps) > (best_gain, best_keeps) {
       best = pull
       best_gain = gain

@@ -84,48 +84,48 @@ test "a choice that fits a limit is never missed under it" (
   }
 }
 
-fn after_named(named: Size, rows: [Str], limit: Size) -> List<Size> {
-  Reach { ..reach_of(rows), named }.choose_after_named(limit)
+fn after_preferred(preferred_count: Size, rows: [Str], limit: Size) -> List<Size> {
+  Reach { ..reach_of(rows), preferred_count }.choose_after_preferred(limit)
 }
 
-test "named pulls come first, in their order, even if others would do better" {
+test "preferred pulls come first, in their order, even if others would do better" {
   rows = ["x.....", ".xx...", "..xxx.", "..xxxx", "xx....", "...xxx"]
-  expect after_named(2, rows, 2) == [0, 1]
-  expect after_named(2, rows, 4) == [0, 1, 3]
+  expect after_preferred(2, rows, 2) == [0, 1]
+  expect after_preferred(2, rows, 4) == [0, 1, 3]
 }
 
-test "of named pulls that repeat each other, the earliest stay" {
-  expect after_named(3, ["x.", ".x", "x."], 3) == [0, 1]
-  expect after_named(3, ["x.", ".x", "xx"], 3) == [0, 1]
+test "of preferred pulls that repeat each other, the earliest stay" {
+  expect after_preferred(3, ["x.", ".x", "x."], 3) == [0, 1]
+  expect after_preferred(3, ["x.", ".x", "xx"], 3) == [0, 1]
 }
 
-test "a named pull that frees nothing of its own is left out" {
-  expect after_named(1, ["..", "xx"], 2) == [1]
-  expect after_named(2, ["x.", "xx"], 2) == [1]
-  expect after_named(1, ["x.", "xx"], 2) == [1]
+test "a preferred pull that frees nothing of its own is left out" {
+  expect after_preferred(1, ["..", "xx"], 2) == [1]
+  expect after_preferred(2, ["x.", "xx"], 2) == [1]
+  expect after_preferred(1, ["x.", "xx"], 2) == [1]
 }
 
-test "a pick makes a named pull useless just if no other frees as much" {
-  expect after_named(1, ["x..", "xxx", ".xx"], 4) == [0, 2]
-  expect after_named(1, ["x..", "xxx", ".x.", "..x"], 4) == [1]
-  expect after_named(1, ["x..", "xxx", ".x."], 2) == [1]
-  expect after_named(1, ["x..", "xxx", ".x."], 3) == [1]
+test "a pick makes a preferred pull useless just if no other frees as much" {
+  expect after_preferred(1, ["x..", "xxx", ".xx"], 4) == [0, 2]
+  expect after_preferred(1, ["x..", "xxx", ".x.", "..x"], 4) == [1]
+  expect after_preferred(1, ["x..", "xxx", ".x."], 2) == [1]
+  expect after_preferred(1, ["x..", "xxx", ".x."], 3) == [1]
 }
 
-test "an added pull is dropped before a named one" {
+test "an added pull is dropped before a preferred one" {
   // Once the last is picked, either of the first two could go, but not both.
   rows = ["xx.....", "x.xxx..", "..xx.x.", ".x..x.x"]
-  expect after_named(1, rows, 4) == [0, 2, 3]
+  expect after_preferred(1, rows, 4) == [0, 2, 3]
 }
 
-test "a pick past the limit may replace an added pull, but not a named one" {
-  expect after_named(1, ["......x", ".xxxx..", "xxx....", "...xxx."], 3) == [0, 2, 3]
-  expect after_named(1, [".xxxx.", "xxx...", "...xxx"], 2) == [0, 1]
+test "a pick past the limit may replace an added pull, but not a preferred one" {
+  expect after_preferred(1, ["......x", ".xxxx..", "xxx....", "...xxx."], 3) == [0, 2, 3]
+  expect after_preferred(1, [".xxxx.", "xxx...", "...xxx"], 2) == [0, 1]
 }
 
 // The ticket's words, with nothing ever dropped.
-fn textbook_after_named(rows: [List<Bool>], named: Size, limit: Size) -> List<Size> {
-  var chosen: List<Size> = List.filled_by(named, pull => pull)
+fn textbook_after_preferred(rows: [List<Bool>], preferred_count: Size, limit: Size) -> List<Size> {
+  var chosen: List<Size> = List.filled_by(preferred_count, pull => pull)
   while chosen.size < limit {
     left = List
       .filled_by(rows[0].size, sample => sample)
@@ -139,28 +139,35 @@ fn textbook_after_named(rows: [List<Bool>], named: Size, limit: Size) -> List<Si
   chosen
 }
 
-test "picks after named pulls are the textbook's, unless one is useless" (seed: Int, limit: Limit) {
+test "picks after preferred pulls are the textbook's, unless one is useless" (
+  seed: Int,
+  limit: Limit,
+) {
   var rng = random.new(seed)
-  for named in 1..=limit {
+  for preferred_count in 1..=limit {
     rows = List.filled_by(10, _ => List.filled_by(16, _ => rng.below(5) < 2))
-    reach = Reach { areas: List.filled(16, 1.0), frees: rows, named }
-    (chosen, textbook) = (reach.choose_after_named(limit), textbook_after_named(rows, named, limit))
-    expect reach.freed_count(chosen) >= reach.freed_count(textbook[..named])
-    (own, added) = (chosen.filter(pull => pull < named), chosen.filter(pull => pull >= named))
-    expect chosen == own.sorted() + added
+    reach = Reach { areas: List.filled(16, 1.0), frees: rows, preferred_count }
+    (chosen, textbook) =
+      (reach.choose_after_preferred(limit), textbook_after_preferred(rows, preferred_count, limit))
+    expect reach.freed_count(chosen) >= reach.freed_count(textbook[..preferred_count])
+    (preferred, added) = (
+      chosen.filter(pull => pull < preferred_count),
+      chosen.filter(pull => pull >= preferred_count),
+    )
+    expect chosen == preferred.sorted() + added
 
     is_each_needed = textbook.all(pull => {
       reach.freed_count(textbook.filter(other => other != pull)) < reach.freed_count(textbook)
     })
 
     if is_each_needed {
-      expect own.size == named
+      expect preferred.size == preferred_count
       expect chosen == textbook or reach.freed_count(chosen) > reach.freed_count(textbook)
     }
   }
 }
 
-// Some pulls free far more than others, so that a named one is often made useless.
+// Some pulls free far more than others, so that a preferred one is often made useless.
 fn uneven_rows(seed: Int) -> List<List<Bool>> {
   var rng = random.new(seed)
   List.filled_by(10, _ => {
@@ -171,19 +178,19 @@ fn uneven_rows(seed: Int) -> List<List<Bool>> {
 
 // No two sets of these samples have the same area, so the way that ties go can't matter. Dropping
 // a useless pull traps nothing, and only makes room for more of the same picks.
-test "keeping a named pull never makes a pick free less" (seed: Int, limit: Limit) {
+test "keeping a preferred pull never makes a pick free less" (seed: Int, limit: Limit) {
   (rows, areas) = (uneven_rows(seed), List.filled_by(12, sample => 1 << sample))
-  for named in 1..=limit {
+  for preferred_count in 1..=limit {
     var left: List<Size> = List.filled_by(12, sample => sample), outcomes = List<List<Size>>()
     for pick in 0..limit + rows.size {
       most = rows.max_by(row => left.filter(sample => row[sample]).sum(sample => areas[sample]))
-      row = if pick < named { rows[pick] } else { most else panic("there are rows") }
+      row = if pick < preferred_count { rows[pick] } else { most else panic("there are rows") }
       left.retain(sample => not row[sample])
       if pick + 1 >= limit { outcomes.push(left) }
     }
 
-    reach = Reach { areas: areas.map(area => F64(area)), frees: rows, named }
-    expect outcomes.has(reach.trapped(reach.choose_after_named(limit)))
+    reach = Reach { areas: areas.map(area => F64(area)), frees: rows, preferred_count }
+    expect outcomes.has(reach.trapped(reach.choose_after_preferred(limit)))
   }
 }
 
@@ -191,12 +198,16 @@ fn Reach.is_each_needed(self, pulls: [Size]) -> Bool {
   pulls.all(pull => @freed_count(pulls.filter(other => other != pull)) < @freed_count(pulls))
 }
 
-test "named pulls all stay, if a pick that frees the most lets them" (seed: Int, named: Limit) {
-  reach = Reach { areas: List.filled(12, 1.0), frees: uneven_rows(seed), named }
-  own = reach.named_pulls()
-  molds = List.filled_by(10, pull => own + [pull])
+test "preferred pulls all stay, if a pick that frees the most lets them" (
+  seed: Int,
+  preferred_count: Limit,
+) {
+  reach = Reach { areas: List.filled(12, 1.0), frees: uneven_rows(seed), preferred_count }
+  preferred = reach.preferred_pulls()
+  molds = List.filled_by(10, pull => preferred + [pull])
   most = molds.map(pulls => reach.freed_count(pulls)).max()
   if molds.any(pulls => reach.freed_count(pulls) == most and reach.is_each_needed(pulls)) {
-    expect reach.choose_after_named(named + 1).first_items(named) == own[..]
+    expect reach.choose_after_preferred(preferred_count + 1).first_items(preferred_count)
+      == preferred[..]
   }
 }

@@ -72,38 +72,39 @@ pub spec fn Mold.lets_go_of(self, spot: Spot) -> Bool {
 }
 
 // While there's room for another piece, a sample is trapped only if no candidate at all frees it.
-// A potter who names as many pulls as she allows has left no room.
-pub spec fn Mold.keeps_to(self, max_pieces: Size, named: [Pull]) -> Bool {
+// If there are as many preferred pulls as the limit allows, they leave no room.
+pub spec fn Mold.keeps_to(self, max_pieces: Size, preferred: [Pull]) -> Bool {
   @pieces.size <= max_pieces and every at, sample in @samples {
-    if @pieces.size < max_pieces and named.size < max_pieces and @fates[at] is :trapped {
+    if @pieces.size < max_pieces and preferred.size < max_pieces and @fates[at] is :trapped {
       every pull in candidates { not frees(@solid, pull, sample.spot) }
     }
   }
 }
 
-// Nothing is trapped that one of the potter's own pulls frees, even one that was left out. If they
-// fill the limit, no other pull is used, and they're all there in order unless one is useless.
-pub spec fn Mold.honors(self, max_pieces: Size, named: [Pull]) -> Bool {
+// Nothing is trapped that a preferred pull frees, even one that was left out. If they fill the
+// limit, no other pull is used, and they're all there in order unless one is useless.
+pub spec fn Mold.honors(self, max_pieces: Size, preferred: [Pull]) -> Bool {
   (every at, sample in @samples {
-    if @fates[at] is :trapped { is_stuck(@solid, named, sample.spot) }
+    if @fates[at] is :trapped { is_stuck(@solid, preferred, sample.spot) }
   })
-    and if named.size == max_pieces {
-      (every pull in @pieces { named.has(pull) })
-        and if needs_each(@solid, named, @samples) { @pieces == named }
+    and if preferred.size == max_pieces {
+      (every pull in @pieces { preferred.has(pull) })
+        and if needs_each(@solid, preferred, @samples) { @pieces == preferred }
     }
 }
 
-// `named` is the potter's own pulls, if she gave any.
-pub fn plan(solid: Solid, samples: [Sample], max_pieces: Size, named: [Pull] = []) -> Mold {
-  require named.size <= max_pieces
+// The mold starts from the `preferred` pulls, if there are any. They may be the ones that the
+// potter named, or those of an earlier plan.
+pub fn plan(solid: Solid, samples: [Sample], max_pieces: Size, preferred: [Pull] = []) -> Mold {
+  require preferred.size <= max_pieces
   claim identical(result.solid, solid) and identical(result.samples[..], samples)
-  claim result.keeps_to(max_pieces, named) and result.honors(max_pieces, named)
+  claim result.keeps_to(max_pieces, preferred) and result.honors(max_pieces, preferred)
 
   molded = samples.filter(sample => not is_open(solid, sample.spot))
-  pieces = if named.is_empty() {
+  pieces = if preferred.is_empty() {
     choose_pieces(solid, molded, max_pieces)
   } else {
-    choose_pieces_after(solid, molded, max_pieces, named)
+    choose_pieces_after(solid, molded, max_pieces, preferred)
   }
 
   fates = parallel.map(samples, sample => fate_of(solid, pieces, sample.spot))
@@ -145,9 +146,9 @@ fn choose_pieces_after(
   solid: Solid,
   molded: [Sample],
   max_pieces: Size,
-  named: [Pull],
+  preferred: [Pull],
 ) -> List<Pull> {
-  proved require named.size <= max_pieces
+  proved require preferred.size <= max_pieces
   claim result.size <= max_pieces
   claim every at in 0..result.size {
     any sample in molded { alone_frees(solid, result, at, sample.spot) }
@@ -155,36 +156,36 @@ fn choose_pieces_after(
 
   claim every sample in molded {
     if result.size < max_pieces
-        and named.size < max_pieces
+        and preferred.size < max_pieces
         and is_stuck(solid, result, sample.spot) {
       is_stuck(solid, candidates, sample.spot)
     }
   }
 
   claim every sample in molded {
-    if is_stuck(solid, result, sample.spot) { is_stuck(solid, named, sample.spot) }
+    if is_stuck(solid, result, sample.spot) { is_stuck(solid, preferred, sample.spot) }
   }
 
-  claim if named.size == max_pieces {
-    (every pull in result { named.has(pull) })
-      and if needs_each(solid, named, molded) { result == named }
+  claim if preferred.size == max_pieces {
+    (every pull in result { preferred.has(pull) })
+      and if needs_each(solid, preferred, molded) { result == preferred }
   }
 
-  // With no room, the verdict is on her mold alone, even if one of her pulls is left out.
-  var tried = copy named
-  if named.size < max_pieces { tried.extend(candidates) }
-  choose_from(solid, molded, max_pieces, tried, named.size)
+  // With no room, the verdict is on these pulls alone, even if one of them is left out.
+  var tried = copy preferred
+  if preferred.size < max_pieces { tried.extend(candidates) }
+  choose_from(solid, molded, max_pieces, tried, preferred.size)
 }
 
-// The first `named` of the pulls to try are the potter's own.
+// The first `preferred_count` of the pulls to try are preferred.
 fn choose_from(
   solid: Solid,
   molded: [Sample],
   max_pieces: Size,
   tried: [Pull],
-  named: Size,
+  preferred_count: Size,
 ) -> List<Pull> {
-  proved require named <= max_pieces and named <= tried.size
+  proved require preferred_count <= max_pieces and preferred_count <= tried.size
   claim result.size <= max_pieces
   claim every at in 0..result.size {
     any sample in molded { alone_frees(solid, result, at, sample.spot) }
@@ -197,23 +198,25 @@ fn choose_from(
   }
 
   claim every sample in molded {
-    if is_stuck(solid, result, sample.spot) { is_stuck(solid, tried[..named], sample.spot) }
+    if is_stuck(solid, result, sample.spot) {
+      is_stuck(solid, tried[..preferred_count], sample.spot)
+    }
   }
 
   claim every pull in result { tried.has(pull) }
-  claim if named == tried.size and needs_each(solid, tried, molded) { result == tried }
+  claim if preferred_count == tried.size and needs_each(solid, tried, molded) { result == tried }
 
-  reach = cast_rays(solid, molded, tried, named)
-  chosen = reach.choose_after_named(max_pieces)
+  reach = cast_rays(solid, molded, tried, preferred_count)
+  chosen = reach.choose_after_preferred(max_pieces)
   pieces = chosen.map(at => tried[at])
-  spec own = reach.named_pulls()
-  prove own.size == named and every at in 0..named { own[at] == at }
+  spec own = reach.preferred_pulls()
+  prove own.size == preferred_count and every at in 0..preferred_count { own[at] == at }
   prove every index, sample in molded {
     reach.leaves(chosen, index) == is_stuck(solid, pieces, sample.spot)
   }
 
   prove every index, sample in molded {
-    if reach.leaves(own, index) { is_stuck(solid, tried[..named], sample.spot) }
+    if reach.leaves(own, index) { is_stuck(solid, tried[..preferred_count], sample.spot) }
   }
 
   prove every at in 0..chosen.size {
@@ -222,21 +225,24 @@ fn choose_from(
     }
   }
 
-  prove if named == tried.size {
-    every at in 0..named {
+  prove if preferred_count == tried.size {
+    every at in 0..preferred_count {
       every index, sample in molded {
         if alone_frees(solid, tried, at, sample.spot) { reach.alone_frees(own, at, index) }
       }
     }
   }
 
-  prove if named == tried.size and needs_each(solid, tried, molded) { reach.needs_each(own) }
+  prove if preferred_count == tried.size and needs_each(solid, tried, molded) {
+    reach.needs_each(own)
+  }
+
   pieces
 }
 
-fn cast_rays(solid: Solid, samples: [Sample], tried: [Pull], named: Size = 0) -> Reach {
-  proved require named <= tried.size
-  claim result.named == named
+fn cast_rays(solid: Solid, samples: [Sample], tried: [Pull], preferred_count: Size = 0) -> Reach {
+  proved require preferred_count <= tried.size
+  claim result.preferred_count == preferred_count
   claim result.areas.size == samples.size and result.frees.size == tried.size
   claim every at, pull in tried {
     every index, sample in samples {
@@ -247,7 +253,7 @@ fn cast_rays(solid: Solid, samples: [Sample], tried: [Pull], named: Size = 0) ->
   Reach {
     areas: samples.map(sample => sample.area),
     frees: parallel.map(tried, pull => samples.map(sample => frees(solid, pull, sample.spot))),
-    named,
+    preferred_count,
   }
 }
 

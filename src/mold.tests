@@ -4,8 +4,8 @@ import ./description
 import ./fixtures { Sketch, hollow_ball, spool }
 import ./geometry { Vec3 }
 
-fn planned(model: Solid, max_pieces: Size = 4, named: [Pull] = []) -> Mold {
-  plan(model, samples.spread(model, 12), max_pieces, named)
+fn planned(model: Solid, max_pieces: Size = 4, preferred: [Pull] = []) -> Mold {
+  plan(model, samples.spread(model, 12), max_pieces, preferred)
 }
 
 fn Mold.pull_names(self) -> List<Text> { @pieces.map(pull => pull.describe()) }
@@ -66,14 +66,14 @@ test "fates agree with the reference, for a sketch" (sketch: Sketch, max_pieces:
   expect_true_fates(sketch, max_pieces, [])
 }
 
-test "named pulls are judged as strictly, for a sketch" (sketch: Sketch, named: [Pull; 3]) {
-  expect_true_fates(sketch, 3, named)
+test "preferred pulls are judged as strictly, for a sketch" (sketch: Sketch, preferred: [Pull; 3]) {
+  expect_true_fates(sketch, 3, preferred)
 }
 
-fn expect_true_fates(sketch: Sketch, max_pieces: Size, named: [Pull]) {
+fn expect_true_fates(sketch: Sketch, max_pieces: Size, preferred: [Pull]) {
   (model, clay) = (description.parse(sketch.description()), Clay(sketch.description()))
   lean = clay.lean()
-  mold = plan(model, samples.spread(model, 3), max_pieces, named)
+  mold = plan(model, samples.spread(model, 3), max_pieces, preferred)
   for at, sample in mold.samples {
     directions = mold.pieces.map(pull => pull.direction())
     match mold.fates[at] {
@@ -171,25 +171,25 @@ fn level(bearings: [pulls.Bearing]) -> List<Pull> {
   bearings.map(bearing => Pull { bearing, tilt: 0 })
 }
 
-test "named pulls needn't be candidates, and opposite ones share what they both free" {
-  named = level([181, 1])
-  mold = planned(spool(), 2, named)
-  expect mold.pieces == named and not mold.fates.has(:trapped)
+test "preferred pulls needn't be candidates, and opposite ones share what they both free" {
+  preferred = level([181, 1])
+  mold = planned(spool(), 2, preferred)
+  expect mold.pieces == preferred and not mold.fates.has(:trapped)
   for at, sample in mold.samples {
-    ahead = sample.spot.point.dot(named[0].direction())
+    ahead = sample.spot.point.dot(preferred[0].direction())
     if ahead > 0.01 { expect mold.fates[at] == :piece(0) }
     if ahead < -0.01 { expect mold.fates[at] == :piece(1) }
   }
 }
 
-test "pieces are added after the named ones, only for what's trapped and if there's room" {
+test "pieces are added after the preferred ones, only for what's trapped and if there's room" {
   goblet = description.parse("turn 12,5 12,0 20,0 20,8 8,15 20,30")
   expect planned(goblet, 8, level([270, 90])).pull_names()
     == ["to the left", "to the right", "straight down"]
   expect planned(goblet, 2, level([270, 90])).pieces == level([270, 90])
 }
 
-test "nothing takes a useless pull's place, if the named pulls fill the limit" {
+test "nothing takes a useless pull's place, if the preferred pulls fill the limit" {
   goblet = description.parse("turn 12,5 12,0 20,0 20,8 8,15 20,30")
   mold = planned(goblet, 3, level([0, 180, 0]))
   expect mold.pieces == level([0, 180]) and mold.fates.has(:trapped)
@@ -202,12 +202,12 @@ test "added pieces may take a useless pull's place, if the limit is higher" {
     == ["to the front", "straight down", "to the back"]
 }
 
-test "a tumbler keeps its named pull, though one piece would do" {
+test "a tumbler keeps its preferred pull, though one piece would do" {
   tumbler = description.parse("turn 28,0 40,110\npour up 40,110")
   expect planned(tumbler, 4, level([0])).pull_names() == ["to the front", "to the back"]
 }
 
-test "a bowl that one piece frees isn't locked for the sake of its named pulls" {
+test "a bowl that one piece frees isn't locked for the sake of its preferred pulls" {
   bowl = description.parse("turn 20,8 21,0 30,0 60,50\npour up 60,50")
   mold = planned(bowl, each(3, 4, 8), level([0, 180]))
   expect mold.pull_names() == ["straight down"] and not mold.fates.has(:trapped)
