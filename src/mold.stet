@@ -101,12 +101,7 @@ pub fn plan(solid: Solid, samples: [Sample], max_pieces: Size, preferred: [Pull]
   claim result.keeps_to(max_pieces, preferred) and result.honors(max_pieces, preferred)
 
   molded = samples.filter(sample => not is_open(solid, sample.spot))
-  pieces = if preferred.is_empty() {
-    choose_pieces(solid, molded, max_pieces)
-  } else {
-    choose_pieces_after(solid, molded, max_pieces, preferred)
-  }
-
+  pieces = choose_pieces(solid, molded, max_pieces, preferred)
   fates = parallel.map(samples, sample => fate_of(solid, pieces, sample.spot))
   Mold { solid, samples, pieces, fates }
 }
@@ -126,23 +121,8 @@ pub fn Mold.built_on(self, samples: [Sample], max_pieces: Size) -> Mold {
   plan(@solid, samples, max_pieces, @pieces)
 }
 
-fn choose_pieces(solid: Solid, molded: [Sample], max_pieces: Size) -> List<Pull> {
-  claim result.size <= max_pieces
-  claim every at in 0..result.size {
-    any sample in molded { alone_frees(solid, result, at, sample.spot) }
-  }
-
-  claim every sample in molded {
-    if result.size < max_pieces and is_stuck(solid, result, sample.spot) {
-      is_stuck(solid, candidates, sample.spot)
-    }
-  }
-
-  chosen = cast_rays(solid, molded, candidates).choose(pulls.opposite_pairs(), max_pieces)
-  chosen.map(at => candidates[at])
-}
-
-fn choose_pieces_after(
+// `molded` is the samples that aren't open.
+fn choose_pieces(
   solid: Solid,
   molded: [Sample],
   max_pieces: Size,
@@ -155,15 +135,12 @@ fn choose_pieces_after(
   }
 
   claim every sample in molded {
-    if result.size < max_pieces
-        and preferred.size < max_pieces
-        and is_stuck(solid, result, sample.spot) {
-      is_stuck(solid, candidates, sample.spot)
+    if is_stuck(solid, result, sample.spot) {
+      is_stuck(solid, preferred, sample.spot)
+        and if result.size < max_pieces and preferred.size < max_pieces {
+          is_stuck(solid, candidates, sample.spot)
+        }
     }
-  }
-
-  claim every sample in molded {
-    if is_stuck(solid, result, sample.spot) { is_stuck(solid, preferred, sample.spot) }
   }
 
   claim if preferred.size == max_pieces {
@@ -171,89 +148,63 @@ fn choose_pieces_after(
       and if needs_each(solid, preferred, molded) { result == preferred }
   }
 
-  // With no room, the verdict is on these pulls alone, even if one of them is left out.
+  // With no room, the verdict is on the preferred pulls alone, even if one of them is left out.
+  has_room = preferred.size < max_pieces
   var tried = copy preferred
-  if preferred.size < max_pieces { tried.extend(candidates) }
-  choose_from(solid, molded, max_pieces, tried, preferred.size)
-}
+  if has_room { tried.extend(candidates) }
 
-// The first `preferred_count` of the pulls to try are preferred.
-fn choose_from(
-  solid: Solid,
-  molded: [Sample],
-  max_pieces: Size,
-  tried: [Pull],
-  preferred_count: Size,
-) -> List<Pull> {
-  proved require preferred_count <= max_pieces and preferred_count <= tried.size
-  claim result.size <= max_pieces
-  claim every at in 0..result.size {
-    any sample in molded { alone_frees(solid, result, at, sample.spot) }
+  reach = cast_rays(solid, molded, tried, preferred.size)
+  chosen = if has_room and preferred.is_empty() {
+    reach.choose(pulls.opposite_pairs(), max_pieces)
+  } else {
+    reach.choose_after_preferred(max_pieces)
   }
 
-  claim every sample in molded {
-    if result.size < max_pieces and is_stuck(solid, result, sample.spot) {
-      is_stuck(solid, tried, sample.spot)
-    }
-  }
-
-  claim every sample in molded {
-    if is_stuck(solid, result, sample.spot) {
-      is_stuck(solid, tried[..preferred_count], sample.spot)
-    }
-  }
-
-  claim every pull in result { tried.has(pull) }
-  claim if preferred_count == tried.size and needs_each(solid, tried, molded) { result == tried }
-
-  reach = cast_rays(solid, molded, tried, preferred_count)
-  chosen = reach.choose_after_preferred(max_pieces)
   pieces = chosen.map(at => tried[at])
-  spec own = reach.preferred_pulls()
-  prove own.size == preferred_count and every at in 0..preferred_count { own[at] == at }
-  prove every index, sample in molded {
-    reach.leaves(chosen, index) == is_stuck(solid, pieces, sample.spot)
-  }
 
-  prove every index, sample in molded {
-    if reach.leaves(own, index) { is_stuck(solid, tried[..preferred_count], sample.spot) }
-  }
-
-  prove every at in 0..chosen.size {
-    every index, sample in molded {
-      if reach.alone_frees(chosen, at, index) { alone_frees(solid, pieces, at, sample.spot) }
-    }
-  }
-
-  prove if preferred_count == tried.size {
-    every at in 0..preferred_count {
-      every index, sample in molded {
-        if alone_frees(solid, tried, at, sample.spot) { reach.alone_frees(own, at, index) }
-      }
-    }
-  }
-
-  prove if preferred_count == tried.size and needs_each(solid, tried, molded) {
-    reach.needs_each(own)
-  }
-
+  // What cover.stet claims of positions in the table then holds of the pulls themselves.
+  proof table_agrees(reach, solid, molded, tried, chosen, pieces)
+  proof table_agrees(reach, solid, molded, tried, reach.preferred_pulls(), preferred)
   pieces
 }
 
-fn cast_rays(solid: Solid, samples: [Sample], tried: [Pull], preferred_count: Size = 0) -> Reach {
-  proved require preferred_count <= tried.size
-  claim result.preferred_count == preferred_count
-  claim result.areas.size == samples.size and result.frees.size == tried.size
-  claim every at, pull in tried {
-    every index, sample in samples {
-      result.can_free(at, index) == frees(solid, pull, sample.spot)
-    }
+// The table has a row for each of these pulls, which says just which of the samples it frees.
+spec fn is_table_of(reach: Reach, solid: Solid, samples: [Sample], tried: [Pull]) -> Bool {
+  reach.areas.size == samples.size and reach.frees.size == tried.size and every at, pull in tried {
+    every index, sample in samples { reach.can_free(at, index) == frees(solid, pull, sample.spot) }
   }
+}
+
+fn cast_rays(solid: Solid, samples: [Sample], tried: [Pull], preferred_count: Size) -> Reach {
+  proved require preferred_count <= tried.size
+  claim is_table_of(result, solid, samples, tried) and result.preferred_count == preferred_count
 
   Reach {
     areas: samples.map(sample => sample.area),
     frees: parallel.map(tried, pull => samples.map(sample => frees(solid, pull, sample.spot))),
     preferred_count,
+  }
+}
+
+// Some rows of the table leave, and alone free, the same samples as the pulls that they stand for.
+proof fn table_agrees(
+  reach: Reach,
+  solid: Solid,
+  samples: [Sample],
+  tried: [Pull],
+  rows: [Size],
+  pieces: [Pull],
+) {
+  require is_table_of(reach, solid, samples, tried) and reach.has_pulls(rows)
+  require pieces.size == rows.size and every at, row in rows { pieces[at] == tried[row] }
+  claim every index, sample in samples {
+    reach.leaves(rows, index) == is_stuck(solid, pieces, sample.spot)
+  }
+
+  claim every at in 0..rows.size {
+    every index, sample in samples {
+      reach.alone_frees(rows, at, index) == alone_frees(solid, pieces, at, sample.spot)
+    }
   }
 }
 
