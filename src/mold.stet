@@ -14,16 +14,17 @@ pub fn frees(solid: Solid, pull: Pull, spot: Spot) -> Bool {
   rays.is_clear(solid, spot, pull.direction())
 }
 
+// None of these pulls frees the spot.
+spec fn is_stuck(solid: Solid, pieces: [Pull], spot: Spot) -> Bool {
+  every pull in pieces { not frees(solid, pull, spot) }
+}
+
 pub spec fn is_true_fate(solid: Solid, pieces: [Pull], spot: Spot, fate: Fate) -> Bool {
   (fate == :open) == is_open(solid, spot) and match fate {
     :open => true
     :piece(at) => at < pieces.size and frees(solid, pieces[at], spot)
-    :trapped => every pull in pieces { not frees(solid, pull, spot) }
+    :trapped => is_stuck(solid, pieces, spot)
   }
-}
-
-spec fn is_stuck(solid: Solid, pieces: [Pull], spot: Spot) -> Bool {
-  every pull in pieces { not frees(solid, pull, spot) }
 }
 
 pub spec fn alone_frees(solid: Solid, pieces: [Pull], at: Int, spot: Spot) -> Bool {
@@ -47,25 +48,12 @@ pub type Mold {
   // Every sample is exactly one of these: open, taken by one piece, or trapped.
   claim @fates.size == @samples.size
 
-  // A sample's path is clear along its piece's pull. If it's trapped, no piece has a clear path.
+  // A sample is open just if it has a clear path out of an opening, as `is_open` claims. If a piece
+  // takes it, its path along that pull is clear. If it's trapped, no piece has a clear path.
   claim every at, sample in @samples { is_true_fate(@solid, @pieces, sample.spot, @fates[at]) }
 
-  // An opening never hides an undercut.
-  claim every at, sample in @samples {
-    if @fates[at] == :open {
-      any opening in @solid.openings {
-        opening.holds(@solid, sample.spot)
-          and rays.is_clear(@solid, sample.spot, opening.way.direction())
-      }
-    }
-  }
-
   // Every piece frees a sample that the others can't, and that isn't open.
-  claim every at in 0..@pieces.size {
-    any sample in @samples {
-      not is_open(@solid, sample.spot) and alone_frees(@solid, @pieces, at, sample.spot)
-    }
-  }
+  claim needs_each(@solid, @pieces, @samples)
 
 pub spec fn Mold.lets_go_of(self, spot: Spot) -> Bool {
   is_open(@solid, spot) or any pull in @pieces { frees(@solid, pull, spot) }
@@ -76,7 +64,7 @@ pub spec fn Mold.lets_go_of(self, spot: Spot) -> Bool {
 pub spec fn Mold.keeps_to(self, max_pieces: Size, preferred: [Pull]) -> Bool {
   @pieces.size <= max_pieces and every at, sample in @samples {
     if @pieces.size < max_pieces and preferred.size < max_pieces and @fates[at] is :trapped {
-      every pull in candidates { not frees(@solid, pull, sample.spot) }
+      is_stuck(@solid, candidates, sample.spot)
     }
   }
 }

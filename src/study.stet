@@ -124,13 +124,14 @@ fn Study.new(planned: Mold, min_draft: MinDraft, detail: Detail) -> Study {
 
   // Beyond 900 pixels, the lines look no smoother.
   side = min(60 + 6 * detail, 900)
-  Study {
-    mold: planned,
-    findings: Findings(planned, spacing, min_draft),
-    views: Viewpoint.all.map(viewpoint => {
-      View(planned, Camera.fitted(planned, viewpoint.pull(), spacing), side, min_draft)
-    }),
-  }
+  findings = Findings(planned, spacing, min_draft)
+  views = Viewpoint.all.map(viewpoint => {
+    View(planned, Camera.fitted(planned, viewpoint.pull(), spacing), side, min_draft)
+  })
+
+  // This carries View.new's claim through the `map`, for Study's last claim.
+  prove every view in views { view.is_of(planned, min_draft) }
+  Study { mold: planned, findings, views }
 }
 
 pub type Verdict = releases | locks
