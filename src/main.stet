@@ -10,7 +10,7 @@ import ./pulls { Pull }
 import ./report
 import ./samples { Detail }
 import ./sheet
-import ./study { Study }
+import ./study { Settings, Study }
 
 type PieceCount = Int where 1 <= it <= 8  // The picture has this many colors.
 
@@ -52,6 +52,22 @@ fn named_pulls(options: Options) -> List<Pull> {
   named
 }
 
+fn settings_of(options: Options) -> Settings {
+  claim if succeeds {
+    result.max_pieces == options.pieces
+      and identical(result.min_draft, options.draft)
+      and result.detail == options.detail
+      and result.named == named_pulls(options)
+  }
+
+  Settings {
+    max_pieces: options.pieces,
+    min_draft: options.draft,
+    detail: options.detail,
+    named: named_pulls(options),
+  }
+}
+
 fn check_picture(options: Options) {
   (path, name) = (options.picture.path(), options.picture.text())
   is_model = io.is_same_file(options.model.path(), path) catch e { fail lost_output("{e}") }
@@ -73,14 +89,7 @@ fn run(options: Options) -> Study {
   // The study is of the file and the options that were given.
   claim if succeeds {
     any io.read_text(path, _) returned text {
-      path == options.model.path()
-        and result.is_of(
-          description.parse(text),
-          options.pieces,
-          options.draft,
-          options.detail,
-          named_pulls(options),
-        )
+      path == options.model.path() and result.is_of(description.parse(text), settings_of(options))
     }
   }
 
@@ -107,16 +116,11 @@ fn run(options: Options) -> Study {
         and name.lower_ascii().ends_with(".svg"))
   }
 
-  named = named_pulls(options)
+  settings = settings_of(options)
   text = io.read_text(options.model.path()) catch e { fail bad_input("{e}") }
   check_picture(options)
   model = description.parse(text) catch mistake { fail bad_input(mistake.message()) }
-  examined = study.examine(
-    model, options.pieces, options.draft, options.detail, named,
-  ) catch mistake {
-    fail bad_input(mistake.message())
-  }
-
+  examined = study.examine(model, settings) catch mistake { fail bad_input(mistake.message()) }
   studied = examined
     else fail bad_input("no surface was found: the model is all cut away, or needs more --detail")
 
@@ -126,7 +130,10 @@ fn run(options: Options) -> Study {
   check_picture(options)
   io.save(options.picture.path(), picture) catch e { fail lost_output("{e}") }
   io.write_stdout(report.full_text(studied)) catch e { fail lost_output("{e}") }
-  for note in report.left_out(named, studied.mold.pieces) { io.print_error("mold-release: {note}") }
+  for note in report.left_out(settings.named, studied.mold.pieces) {
+    io.print_error("mold-release: {note}")
+  }
+
   studied
 }
 

@@ -6,9 +6,14 @@ import /test/words
 import ./description
 import ./fixtures { right, up }
 import ./geometry { Bounds, Vec2, Vec3 }
+import ./study { Settings }
+
+fn study_of(text: Str, settings: Settings) -> Study {
+  study.examine(description.parse(text), settings) else panic("it has a surface")
+}
 
 fn sheet_for(title: Str, text: Str) -> Text {
-  render(title, study.examine(description.parse(text), 4, 2, 5) else panic("it has a surface"))
+  render(title, study_of(text, Settings { max_pieces: 4, min_draft: 2, detail: 5 }))
 }
 
 // The legend has one of each mark, and each view may add another.
@@ -29,8 +34,8 @@ test "a ball has two pieces, and nothing marked as trapped" {
 test "the report lists all seven bubbles, and each view numbers six" {
   set_time_limit(120s)
   centers = ["0,0,0", "16,0,0", "-16,0,0", "0,16,0", "0,-16,0", "0,0,16", "0,0,-16"]
-  model = description.parse("sphere 0,0,0,20\n" + centers.map(at => "cut sphere {at},2\n").join(""))
-  studied = study.examine(model, 2, 2, 20) else panic("it has a surface")
+  bubbles = "sphere 0,0,0,20\n" + centers.map(at => "cut sphere {at},2\n").join("")
+  studied = study_of(bubbles, Settings { max_pieces: 2, min_draft: 2, detail: 20 })
   rows = report.full_text(studied).lines().last_items(8).map(row => "{row.cut(' ').0}")
   expect rows == ["Undercut", "1", "2", "3", "4", "5", "6", "7"]
   for view in picture.read_groups(render("bubbles", studied))[..6] {
@@ -77,8 +82,7 @@ fn Panel.is_within(self, millimeters: F64, place: Vec2, point: Vec3) -> Bool {
 data Sheet { panels: List<Panel>, key: Group, report: Text }
 
 fn bead_sheet(max_pieces: Size) -> Sheet {
-  studied =
-    study.examine(description.parse(bead), max_pieces, 15, 16) else panic("it has a surface")
+  studied = study_of(bead, Settings { max_pieces, min_draft: 15, detail: 16 })
   groups = picture.read_groups(render("bead", studied))
   Sheet { panels: groups[..6].map(Panel.new), key: groups[6], report: report.full_text(studied) }
 }
@@ -190,8 +194,8 @@ test "open surface is drawn where it lies, unhatched and with a line around it" 
   set_time_limit(120s)
 
   // The ball is sliced off level to leave a mouth that has a radius of 12.
-  model = description.parse("sphere 0,0,0,20\ncut turn 20,16 20,30\npour up 12,16")
-  studied = study.examine(model, 2, 90, 16) else panic("it has a surface")
+  jar = "sphere 0,0,0,20\ncut turn 20,16 20,30\npour up 12,16"
+  studied = study_of(jar, Settings { max_pieces: 2, min_draft: 90, detail: 16 })
   groups = picture.read_groups(render("jar", studied))
   top = Panel(groups[Int(Viewpoint.top)])
   for step in 0..24 {

@@ -19,6 +19,10 @@ pub table Viewpoint | caption: Str              | bearing: Bearing | tilt: Tilt 
 
 pub fn Viewpoint.pull(self) -> Pull { Pull { bearing: @bearing, tilt: @tilt } }
 
+// What the potter asked for. `named` is her own pulls, if she gave any.
+pub data Settings { max_pieces: Size, min_draft: MinDraft, detail: Detail, named: List<Pull> = [] }
+  where named.size <= max_pieces
+
 pub type Study {
   pub readonly mold: Mold,
   pub readonly findings: Findings,
@@ -46,44 +50,29 @@ spec fn can_pour(model: Solid, surface: [Sample]) -> Bool {
 }
 
 // It's the study that was asked for. Planning again may add samples, but never loses one.
-pub spec fn Study.is_of(
-  self,
-  model: Solid,
-  max_pieces: Size,
-  min_draft: MinDraft,
-  detail: Detail,
-  named: [Pull],
-) -> Bool {
-  grid = samples.spread(model, detail)
+pub spec fn Study.is_of(self, model: Solid, settings: Settings) -> Bool {
+  grid = samples.spread(model, settings.detail)
   identical(@mold.solid, model)
-    and @mold.keeps_to(max_pieces, named)
-    and @mold.honors(max_pieces, named)
-    and identical(@findings.min_draft, min_draft)
+    and @mold.keeps_to(settings.max_pieces, settings.named)
+    and @mold.honors(settings.max_pieces, settings.named)
+    and identical(@findings.min_draft, settings.min_draft)
     and identical(@mold.samples.first_items(grid.size), grid[..])
     and can_pour(model, grid)
 }
 
 // Returns none if the samples find no surface, which would otherwise count as releasing.
-pub fn examine(
-  model: Solid,
-  max_pieces: Size,
-  min_draft: MinDraft,
-  detail: Detail,
-  named: [Pull] = [],
-) -> Study? {
-  require named.size <= max_pieces
-  spec grid = samples.spread(model, detail)
+pub fn examine(model: Solid, settings: Settings) -> Study? {
+  spec grid = samples.spread(model, settings.detail)
   claim fails == (not grid.is_empty() and not can_pour(model, grid))
   claim if succeeds { (result is none) == grid.is_empty() }
-  claim if succeeds and result is some(studied) {
-    studied.is_of(model, max_pieces, min_draft, detail, named)
-  }
+  claim if succeeds and result is some(studied) { studied.is_of(model, settings) }
 
   claim if succeeds and result is some(studied) {
     studied.frees_every_spot() == studied.findings.undercuts.is_empty()
   }
 
-  var surface = samples.spread(model, detail)
+  Settings { max_pieces, named, .. } = settings
+  var surface = samples.spread(model, settings.detail)
   if surface.is_empty() { return none }
   for at, opening in model.openings {
     if not openings.has_open_sample(model, at, surface) {
@@ -91,7 +80,7 @@ pub fn examine(
     }
   }
 
-  var studied = Study(mold.plan(model, surface, max_pieces, named), min_draft, detail)
+  var studied = Study(mold.plan(model, surface, max_pieces, named), settings)
 
   // A plan may only seem to work because its undercut fell between samples. Sample that too.
   // This ends, since a mold that comes up a second time traps a sample.
@@ -109,17 +98,18 @@ pub fn examine(
       mold.plan(model, surface, max_pieces, named)
     }
 
-    studied = Study(planned, min_draft, detail)
+    studied = Study(planned, settings)
     replans += 1
   }
 
   studied
 }
 
-fn Study.new(planned: Mold, min_draft: MinDraft, detail: Detail) -> Study {
+fn Study.new(planned: Mold, settings: Settings) -> Study {
   proved require not planned.samples.is_empty()
-  claim identical(result.mold, planned) and identical(result.findings.min_draft, min_draft)
+  claim identical(result.mold, planned) and identical(result.findings.min_draft, settings.min_draft)
 
+  Settings { min_draft, detail, .. } = settings
   spacing = samples.spacing(planned.solid, detail)
 
   // Beyond 900 pixels, the lines look no smoother.

@@ -3,9 +3,13 @@ import ./report
 
 const dimpled_ball = "sphere 0,0,0,20\ncut sphere 13,-15,2,1.5"
 
+fn asking(max_pieces: Size, detail: Detail, named: [Pull] = []) -> Settings {
+  Settings { max_pieces, min_draft: 2, detail, named }
+}
+
 test "a dimple that only the views find still locks the mold" {
   model = description.parse(dimpled_ball)
-  studied = Study(mold.plan(model, samples.spread(model, 3), 4), 2, 3)
+  studied = Study(mold.plan(model, samples.spread(model, 3), 4), asking(4, 3))
   expect studied.verdict() == :locks and not studied.mold.fates.has(:trapped)
 }
 
@@ -13,10 +17,10 @@ test "planning again adds a piece for an undercut between the samples, if the li
   set_time_limit(120s)
   model = description.parse("{dimpled_ball}\ncut tube 0,0,-20,8 0,0,20,8")
   grid = samples.spread(model, 6)
-  first = Study(mold.plan(model, grid, 3), 2, 6)
+  first = Study(mold.plan(model, grid, 3), asking(3, 6))
   expect first.verdict() == :locks and not first.mold.fates.has(:trapped)
   for (max_pieces, verdict) in [(2, Verdict.locks), (3, Verdict.releases)] {
-    studied = examine(model, max_pieces, 2, 6) else panic("it has a surface")
+    studied = examine(model, asking(max_pieces, 6)) else panic("it has a surface")
     expect studied.mold.samples.size > grid.size
     expect studied.verdict() == verdict and studied.mold.pieces.size == max_pieces
     expect report.full_text(studied).contains("\nUndercut") == (verdict == :locks)
@@ -25,7 +29,7 @@ test "planning again adds a piece for an undercut between the samples, if the li
 
 test "open surface that only the views show takes no piece, and doesn't lock the mold" {
   model = description.parse("turn 28,0 40,110\npour up 40,110")
-  studied = examine(model, each(1, 4), 2, each(1, 2, 7)) else panic("it has a surface")
+  studied = examine(model, asking(each(1, 4), each(1, 2, 7))) else panic("it has a surface")
   expect studied.verdict() == :releases and studied.mold.pieces.size == 1
   shown = studied.views.flat_map(view => view.pixels.filter_map(cell => cell))
   on_mouth = shown.filter(pixel => pixel.spot.normal.z > 0.9)
@@ -37,9 +41,9 @@ test "planning again keeps the named pulls, and one that's only needed between t
   model = description.parse(dimpled_ball)
   named: List<Pull> = [pulls.candidates[1], pulls.candidates[0], Pull { bearing: 41, tilt: 6 }]
   expect mold.plan(model, samples.spread(model, 3), 3, named).pieces == named[..2]
-  studied = examine(model, 3, 2, 3, named) else panic("it has a surface")
+  studied = examine(model, asking(3, 3, named)) else panic("it has a surface")
   expect studied.verdict() == :releases and studied.mold.pieces == named
 
-  without = examine(model, 2, 2, 3, named[..2]) else panic("it has a surface")
+  without = examine(model, asking(2, 3, named[..2])) else panic("it has a surface")
   expect without.verdict() == :locks and without.mold.pieces == named[..2]
 }
