@@ -91,7 +91,7 @@ pub fn plan(solid: Solid, samples: [Sample], max_pieces: Size, preferred: [Pull]
   molded = samples.filter(sample => not is_open(solid, sample.spot))
   pieces = choose_pieces(solid, molded, max_pieces, preferred)
   fates = parallel.map(samples, sample => fate_of(solid, pieces, sample.spot))
-  Mold { solid, samples, pieces, fates }
+  Mold { solid: copy solid, samples, pieces, fates }
 }
 
 // Plans for further samples, starting from this mold's pulls.

@@ -41,23 +41,27 @@ pub type Study {
   claim @findings.is_of(@mold)
   claim every view in @views { view.is_of(@mold, @findings.min_draft) }
 
-// After this many new plans, the program builds on the pulls that it has. Starting afresh may find
-// fewer pieces, but may also keep finding others that trap some other speck.
-const max_fresh_replans = 4
-
 spec fn can_pour(model: Solid, surface: [Sample]) -> Bool {
   every at in 0..model.openings.size { openings.has_open_sample(model, at, surface) }
 }
 
-// It's the study that was asked for. Planning again may add samples, but never loses one.
+spec fn obeys(planned: Mold, settings: Settings) -> Bool {
+  planned.keeps_to(settings.max_pieces, settings.named)
+    and planned.honors(settings.max_pieces, settings.named)
+}
+
+// Planning again may add samples to the grid, but never loses one.
+spec fn Study.is_planned_for(self, model: Solid, grid: [Sample], settings: Settings) -> Bool {
+  identical(@mold.solid, model)
+    and obeys(@mold, settings)
+    and identical(@findings.min_draft, settings.min_draft)
+    and identical(@mold.samples.first_items(grid.size), grid)
+}
+
+// It's the study that was asked for.
 pub spec fn Study.is_of(self, model: Solid, settings: Settings) -> Bool {
   grid = samples.spread(model, settings.detail)
-  identical(@mold.solid, model)
-    and @mold.keeps_to(settings.max_pieces, settings.named)
-    and @mold.honors(settings.max_pieces, settings.named)
-    and identical(@findings.min_draft, settings.min_draft)
-    and identical(@mold.samples.first_items(grid.size), grid[..])
-    and can_pour(model, grid)
+  @is_planned_for(model, grid, settings) and can_pour(model, grid)
 }
 
 // Returns none if the samples find no surface, which would otherwise count as releasing.
@@ -66,43 +70,71 @@ pub fn examine(model: Solid, settings: Settings) -> Study? {
   claim fails == (not grid.is_empty() and not can_pour(model, grid))
   claim if succeeds { (result is none) == grid.is_empty() }
   claim if succeeds and result is some(studied) { studied.is_of(model, settings) }
-
   claim if succeeds and result is some(studied) {
     studied.frees_every_spot() == studied.findings.undercuts.is_empty()
   }
 
-  Settings { max_pieces, named, .. } = settings
-  var surface = samples.spread(model, settings.detail)
+  surface = samples.spread(model, settings.detail)
   if surface.is_empty() { return none }
+  check_openings(model, surface)
+  plan_until_settled(model, surface, settings)
+}
+
+// Refuses the first opening that has no open sample of its own.
+fn check_openings(model: Solid, grid: [Sample]) {
+  claim succeeds == can_pour(model, grid)
+
   for at, opening in model.openings {
-    if not openings.has_open_sample(model, at, surface) {
+    if not openings.has_open_sample(model, at, grid) {
       fail Mistake { line_number: opening.line_number, problem: :nothing_open }
     }
   }
+}
 
-  var studied = Study(mold.plan(model, surface, max_pieces, named), settings)
+// A mold may only seem to work because an undercut fell between its samples. If a view finds one,
+// its trapped spots become samples too, and the mold is planned again.
+//
+// This ends, because samples are only ever added. Once a set of pulls has been through the loop,
+// the spots that it trapped are samples. So a later plan with the same pulls traps a sample, which
+// ends the loop. Every other plan uses up a new set of pulls, and there are only so many of those.
+fn plan_until_settled(model: Solid, take surface: List<Sample>, settings: Settings) -> Study {
+  proved require not surface.is_empty()
+  claim result.is_planned_for(model, old surface, settings)
+  claim not result.traps_only_between_samples()
 
-  // A plan may only seem to work because its undercut fell between samples. Sample that too.
-  // This ends, since a mold that comes up a second time traps a sample.
-  var replans = 0
-  while studied.verdict() == :locks and studied.findings.undercuts.is_empty() {
-    invariant identical(studied.mold.solid, model) and identical(studied.mold.samples, surface)
-    invariant studied.mold.keeps_to(max_pieces, named) and studied.mold.honors(max_pieces, named)
+  first = mold.plan(model, surface, settings.max_pieces, settings.named)
+  var studied = Study(first, settings), replans = 0
+  while studied.traps_only_between_samples() {
+    invariant studied.is_planned_for(model, old surface, settings)
+    invariant identical(studied.mold.samples, surface)
 
     for view in studied.views { surface.append(view.trapped_samples()) }
-
-    // The potter's own pulls are always the start, since one that was left out may now be needed.
-    planned = if named.is_empty() and replans >= max_fresh_replans {
-      studied.mold.built_on(surface, max_pieces)
-    } else {
-      mold.plan(model, surface, max_pieces, named)
-    }
-
-    studied = Study(planned, settings)
+    studied = studied.planned_again(surface, settings, replans)
     replans += 1
   }
 
   studied
+}
+
+// After this many new plans, the program builds on the pulls that it has. Starting afresh may find
+// fewer pieces, but may also keep finding others that trap some other speck.
+const max_fresh_replans = 4
+
+// `surface` is this study's samples, followed by new ones.
+fn Study.planned_again(self, surface: [Sample], settings: Settings, replans: Int) -> Study {
+  proved require obeys(@mold, settings)
+  proved require identical(surface.first_items(@mold.samples.size), @mold.samples[..])
+  claim result.is_planned_for(@mold.solid, surface, settings)
+  claim identical(result.mold.samples[..], surface)
+
+  // The potter's own pulls are always the start, since one that was left out may now be needed.
+  planned = if settings.named.is_empty() and replans >= max_fresh_replans {
+    @mold.built_on(surface, settings.max_pieces)
+  } else {
+    mold.plan(@mold.solid, surface, settings.max_pieces, settings.named)
+  }
+
+  Study(planned, settings)
 }
 
 fn Study.new(planned: Mold, settings: Settings) -> Study {
@@ -136,7 +168,6 @@ pub spec fn Study.frees_every_spot(self) -> Bool {
 }
 
 pub fn Study.verdict(self) -> Verdict {
-  claim if (any fate in @mold.fates { fate == :trapped }) { result == :locks }
   claim (result == :releases) == @frees_every_spot()
 
   // The mold is never said to release if the picture has any red.
@@ -146,9 +177,14 @@ pub fn Study.verdict(self) -> Verdict {
     }
   }
 
-  if @mold.fates.has(:trapped) { return :locks }
+  if @traps_a_sample() or @shows_red() { :locks } else { :releases }
+}
 
-  // The views are finer than the samples, so they may find an undercut that lies between them.
-  shows_red = @views.any(view => view.pixels.any(pixel => pixel?.fate == :trapped))
-  if shows_red { :locks } else { :releases }
+// The views are finer than the samples, so they may find an undercut that lies between them.
+fn Study.traps_only_between_samples(self) -> Bool { not @traps_a_sample() and @shows_red() }
+
+fn Study.traps_a_sample(self) -> Bool { @mold.fates.has(:trapped) }
+
+fn Study.shows_red(self) -> Bool {
+  @views.any(view => view.pixels.any(pixel => pixel?.fate == :trapped))
 }

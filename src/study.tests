@@ -11,6 +11,7 @@ test "a dimple that only the views find still locks the mold" {
   model = description.parse(dimpled_ball)
   studied = Study(mold.plan(model, samples.spread(model, 3), 4), asking(4, 3))
   expect studied.verdict() == :locks and not studied.mold.fates.has(:trapped)
+  expect studied.traps_only_between_samples()
 }
 
 test "planning again adds a piece for an undercut between the samples, if the limit allows it" {
