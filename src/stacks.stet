@@ -62,15 +62,6 @@ fn Stack.turning_heights(self) -> List<F64> {
   heights
 }
 
-fn Edge.crossing_height(self, other: Edge) -> F64? {
-  low = max(min(@from.y, @to.y), min(other.from.y, other.to.y))
-  high = min(max(@from.y, @to.y), max(other.from.y, other.to.y))
-  if low >= high { return none }
-  below = @radius_at(low) - other.radius_at(low)
-  above = @radius_at(high) - other.radius_at(high)
-  if below * above < 0 { low + (high - low) * below / (below - above) } else { none }
-}
-
 // The stretches of the walls that aren't buried.
 fn Stack.outer_walls(self, heights: [F64]) -> List<Edge> {
   var stretches = List.filled(@walls.size, List<Edge>())
@@ -121,26 +112,4 @@ fn Stack.outer_walls_at(self, height: F64) -> List<Size> {
 fn Stack.is_seam(self, radius: F64, height: F64) -> Bool {
   (middle, width) = (@base + vec3(radius, 0.0, height), @bounds.longest_side() / 4000)
   @parts.count(part => part.distance(middle) < width / 2) >= 2
-}
-
-// Puts each edge after the one that it meets, as in a profile, since a Chain is quickest that way.
-fn end_to_end(take edges: List<Edge>) -> List<Edge> {
-  var path = List<Edge>()
-
-  // Starting from the axis keeps a profile in one stretch.
-  while edges.flat_map(edge => [edge.from, edge.to]).min_by(point => point.x) is some(start) {
-    var end = start
-    while edges.find_where(edge => edge.end_across_from(end) is not none) is some(at) {
-      to = edges.swap_remove(at).end_across_from(end) else panic("it was found by that")
-      path.push(Edge { from: end, to })
-      end = to
-    }
-  }
-
-  path
-}
-
-fn Edge.end_across_from(self, point: Vec2) -> Vec2? {
-  if (@from - point).length() < rounding { return @to }
-  if (@to - point).length() < rounding { @from } else { none }
 }
