@@ -41,6 +41,9 @@ pub fn Bounds.center(self) -> Vec3 { @low.mix(@high, 0.5) }
 pub fn Bounds.sides(self) -> Vec3 { @high - @low }
 pub fn Bounds.longest_side(self) -> F64 { @sides().max_abs_component() }
 
+// Rays may miss an overhang or a crack that's smaller than this, in clay of this size.
+pub fn Bounds.tolerance(self) -> F64 { @longest_side() / 4000 }
+
 // This is 0 inside the box.
 pub fn Bounds.distance(self, point: Vec3) -> F64 { (point - point.max(@low).min(@high)).length() }
 

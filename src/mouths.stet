@@ -75,9 +75,13 @@ fn find_mouth(face: Face, blend: F64, earlier: [Step], later_cuts: [Step]) -> Mo
   for at, step in earlier {
     if step.action == :add {
       cuts = steps[at..].filter(other => other.action == :cut)
-      for shape in step.shape.as_described() {
-        headroom = headroom_under(shape, cuts, face, lift) else continue
-        overhead.push(Overhead { step: Step { ..step, shape }, headroom })
+
+      // A stack may hold both a cap that's over the mouth and the body that the recess is sunk in.
+      // Taken whole, the body would count as overhead too, and blends would cling to the mouth
+      // again.
+      for described in stacks.taken_apart(step) {
+        headroom = headroom_under(described.shape, cuts, face, lift) else continue
+        overhead.push(Overhead { step: described, headroom })
       }
     } else if not overhead.is_empty() {
       overhead.push(Overhead { step, headroom: -F64.infinity() })
@@ -90,7 +94,7 @@ fn find_mouth(face: Face, blend: F64, earlier: [Step], later_cuts: [Step]) -> Mo
 // Returns none if the cuts leave nothing of the shape straight beyond the face.
 fn headroom_under(shape: Shape, cuts: [Step], face: Face, lift: F64) -> F64? {
   remains = Solid.rough([Step { action: :add, shape, blend: 0 }] + cuts)
-  gaps = probes(try part_under(face, shape.bounds), lift).filter_map(probe => {
+  gaps = probes(try ring_under(face, shape.bounds), lift).filter_map(probe => {
     if remains.distance(probe.origin) < 0 { return 0.0 }
     ((try rays.first_spot(remains, probe)).point - probe.origin).length()
   })
@@ -100,7 +104,7 @@ fn headroom_under(shape: Shape, cuts: [Step], face: Face, lift: F64) -> F64? {
 
 // Narrows the face to the ring that's in line with the box, so that probes don't miss a small
 // shape.
-fn part_under(face: Face, box: Bounds) -> Face? {
+fn ring_under(face: Face, box: Bounds) -> Face? {
   (middle, reach) = ((box.center() - face.base).xy().length(), box.sides().xy().length() / 2)
   inner_radius = max(face.inner_radius, middle - reach)
   outer_radius = min(face.outer_radius, middle + reach)

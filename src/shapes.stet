@@ -1,17 +1,14 @@
 // Spheres, tubes and turned profiles, each as a signed distance: how far a point is from the
 // surface, negative inside.
-part stacks
-
 import vectors { vec2, vec3 }
 import ./chains { Chain }
-import ./geometry { Ball, Bounds, Vec2, Vec3, rounding }
-import ./sections { Edge, Section, edges_through, end_to_end }
+import ./geometry { Ball, Bounds, Vec2, Vec3 }
+import ./sections { Edge, Section, edges_through }
 
 type Form = sphere(Ball) | tube(Chain) | turned(base: Vec3, outline: Chain, section: Section)
 
-// `thickness` is at least the width of the largest ball that fits inside. Only a stacked shape has
-// `parts`.
-pub type Shape { form: Form, pub readonly bounds: Bounds, thickness: F64, parts: List<Shape> = [] }
+// `thickness` is at least the width of the largest ball that fits inside.
+pub type Shape { form: Form, pub readonly bounds: Bounds, thickness: F64 }
 
 pub fn sphere(ball: Ball) -> Shape {
   Shape { form: :sphere(ball), bounds: ball.bounds(), thickness: 2 * ball.radius }
@@ -39,7 +36,8 @@ pub fn turned(base: Vec3, profile: [Vec2]) -> Shape {
   spun(base, edges_through(points))
 }
 
-fn spun(base: Vec3, edges: [Edge]) -> Shape {
+// The edges have to enclose an area, either by themselves or along with the axis.
+pub fn spun(base: Vec3, edges: [Edge]) -> Shape {
   var bounds = Bounds.empty()
   for edge in edges {
     for end in [edge.from, edge.to] {
@@ -79,6 +77,19 @@ pub fn Shape.is_thinner_than(self, width: F64) -> Bool {
     center = edge.beside_middle(offset)
     @distance(base + vec3(center.x, 0.0, center.y)) <= -0.99 * radius
   }))
+}
+
+// Where a turned shape's axis stands.
+pub fn Shape.axis(self) -> Vec2? {
+  if @form is :turned(base, _, _) { base.xy() } else { none }
+}
+
+// The edges of a turned shape's profile that aren't level, at their heights in the model.
+pub fn Shape.walls(self) -> List<Edge> {
+  :turned(base, _, section) = @form else return []
+  lift = vec2(0.0, base.z)
+  walls = section.edges.filter(edge => not edge.is_level())
+  walls.map(wall => Edge { from: wall.from + lift, to: wall.to + lift })
 }
 
 // A level disc or ring on a turned shape. `outward` is 1 if it faces up, and -1 if it faces down.

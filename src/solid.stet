@@ -4,11 +4,13 @@ part mouths
 import ./geometry { Bounds, Vec3 }
 import ./openings { Opening }
 import ./shapes { Shape }
+import ./stacks
 
 pub type Action = add | cut
 
 // `blend` is the gap below which this shape and the clay before it run together. 0 is a sharp join.
-pub data Step { action: Action, shape: Shape, blend: F64 }
+// `stacked_from` is empty unless stacks.stet made the shape by joining others.
+pub data Step { action: Action, shape: Shape, blend: F64, stacked_from: List<Shape> = [] }
 
 // Whether the shape is plainly too far away to change a point's distance from the clay so far.
 fn Step.is_out_of_reach(self, point: Vec3, distance: F64) -> Bool {
@@ -39,38 +41,12 @@ pub type Solid {
 pub fn Solid.new(described: [Step], openings: [Opening] = []) -> Solid {
   require described.any(step => step.action == :add)
 
-  steps = with_stacks_joined(described)
+  steps = stacks.with_stacks_joined(described)
   var solid = Solid.rough(steps)
   solid.long_cuts = List.filled_by(steps.size, at => find_long_cut(steps, at))
   solid.shrink_bounds()
   solid.openings = openings
   solid
-}
-
-// A blended cut wears away clay that's near a face, even one that's buried in a seam. So before
-// such a cut, turned shapes that are added in a row on one axis, with sharp joins, become one
-// shape.
-fn with_stacks_joined(steps: [Step]) -> List<Step> {
-  var joined = List<Step>(), start = 0
-  for at, step in steps {
-    if steps.get(at + 1) is some(next) and next.stacks_on(step) { continue }
-    stack = steps[start..at + 1]
-    if stack.size > 1 and steps[at..].any(later => later.action == :cut and later.blend > 0) {
-      // Only the first of them may be blended with the clay before it.
-      if start > 0 and stack[0].blend > 0 { joined.push(stack[0]) }
-      joined.push(Step { ..step, shape: shapes.stacked(stack.map(part => part.shape)) })
-    } else {
-      joined.extend(stack)
-    }
-
-    start = at + 1
-  }
-
-  joined
-}
-
-fn Step.stacks_on(self, earlier: Step) -> Bool {
-  @action == :add and earlier.action == :add and @blend == 0 and @shape.is_on_axis_of(earlier.shape)
 }
 
 // It has loose bounds and no long cuts.
@@ -142,6 +118,8 @@ fn Solid.distance_with_long_cuts(self, point: Vec3) -> F64 {
     match step.action {
       :add => distance = min(distance, for_blends)
       :cut => {
+        // This test only saves time. If the two distances were equal before this cut, as they
+        // usually are, `for_blends` already holds what this cut makes of `distance`.
         distance = if distance == before { for_blends } else { step.apply(point, distance) }
         if @long_cuts[at] is some(long_cut) {
           for_blends = long_cut.apply(point, before, for_blends)
@@ -153,8 +131,7 @@ fn Solid.distance_with_long_cuts(self, point: Vec3) -> F64 {
   distance
 }
 
-// Rays may miss an overhang that's smaller than this.
-pub fn Solid.tolerance(self) -> F64 { @bounds.longest_side() / 4000 }
+pub fn Solid.tolerance(self) -> F64 { @bounds.tolerance() }
 
 fn smooth_min(a: F64, b: F64, blend: F64) -> F64 {
   overlap = blend - (a - b).abs()

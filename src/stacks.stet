@@ -1,47 +1,69 @@
-// Joins turned shapes on one axis into one shape, which has none of the faces that they bury.
-part of shapes
+// A blended cut wears away clay that's near a face, even one that's buried in a seam. So before
+// such a cut, turned shapes that are added in a row on one axis, with sharp joins, become one
+// shape. That stack has none of the faces that they bury.
+import vectors { vec2, vec3 }
+import ./geometry { Bounds, Vec3, rounding }
+import ./sections { Edge, Section, end_to_end }
+import ./shapes { Shape }
+import ./solid { Step }
 
-pub fn Shape.is_on_axis_of(self, other: Shape) -> Bool {
-  @form is :turned(base, _, _)
-    and other.form is :turned(other_base, _, _)
-    and base.xy() == other_base.xy()
-}
-
-// The shapes that it was stacked from, or else itself.
-pub fn Shape.as_described(self) -> List<Shape> {
-  if @parts.is_empty() { [self] } else { @parts }
-}
-
-// An edge that isn't level, and the position of the shape that it belongs to.
-data Wall { edge: Edge, part: Size }
-
-// Its heights are the model's own, so `base` is at a height of 0.
-data Stack { base: Vec3, parts: [Shape], walls: List<Wall>, bounds: Bounds }
-
-pub fn stacked(parts: [Shape]) -> Shape {
-  require not parts.is_empty() and parts.all(part => part.is_on_axis_of(parts[0]))
-
-  stack = Stack(parts)
-  heights = stack.turning_heights()
-  walls = stack.outer_walls(heights)
-  section = Section(walls, stack.bounds.low.z, stack.bounds.sides().z)
-  faces = heights.flat_map(height => section.spans_at(height)).filter(span => span.is_face())
-  Shape { ..spun(stack.base, end_to_end(walls + faces.map(face => face.edge))), parts }
-}
-
-fn Stack.new(parts: [Shape]) -> Stack {
-  var stack = Stack { base: vec3(0.0, 0.0, 0.0), parts, walls: [], bounds: Bounds.empty() }
-  for part, shape in parts {
-    :turned(base, _, section) = shape.form else panic("only a turned shape has an axis")
-    stack.base = Vec3 { ..base, z: 0 }
-    stack.bounds = stack.bounds.joined(shape.bounds)
-    lift = vec2(0.0, base.z)
-    for Edge { from, to } in section.edges.filter(edge => not edge.is_level()) {
-      stack.walls.push(Wall { edge: Edge { from: from + lift, to: to + lift }, part })
+pub fn with_stacks_joined(steps: [Step]) -> List<Step> {
+  var joined = List<Step>(), start = 0
+  for at, step in steps {
+    if steps.get(at + 1) is some(next) and stacks_on(next, step) { continue }
+    row = steps[start..at + 1]
+    if row.size > 1 and steps[at..].any(later => later.action == :cut and later.blend > 0) {
+      // The row's first shape may be blended with the clay before it, but the others mustn't be. So
+      // it's added by itself for the sake of that fillet, and then again in the stack, which is
+      // added sharply. The second time adds no clay.
+      if start > 0 and row[0].blend > 0 { joined.push(row[0]) }
+      joined.push(Stack(row.map(member => member.shape)).step())
+    } else {
+      joined.extend(row)
     }
+
+    start = at + 1
   }
 
-  stack
+  joined
+}
+
+fn stacks_on(step: Step, earlier: Step) -> Bool {
+  is_sharply_added = step.action == :add and step.blend == 0 and earlier.action == :add
+  is_sharply_added and step.shape.axis() is some(axis) and earlier.shape.axis() == axis
+}
+
+// A step for each shape that was joined to make this one, or else the step itself.
+pub fn taken_apart(step: Step) -> List<Step> {
+  if step.stacked_from.is_empty() { return [step] }
+  step.stacked_from.map(shape => Step { action: :add, shape, blend: 0 })
+}
+
+// An edge that isn't level. `owner` is the position of its shape among the stack's members.
+data Wall { edge: Edge, owner: Size }
+
+// Its heights are the model's own, so `base` is at a height of 0.
+data Stack { base: Vec3, members: List<Shape>, walls: List<Wall>, bounds: Bounds }
+
+fn Stack.new(take members: List<Shape>) -> Stack {
+  axis = members[0].axis() else panic("only turned shapes are stacked")
+  var walls = List<Wall>(), bounds = Bounds.empty()
+  for owner, shape in members {
+    walls.append(shape.walls().map(edge => Wall { edge, owner }))
+    bounds = bounds.joined(shape.bounds)
+  }
+
+  Stack { base: Vec3.of(axis, 0.0), members, walls, bounds }
+}
+
+// Adds all of the members at once, as one shape.
+fn Stack.step(self) -> Step {
+  heights = @turning_heights()
+  walls = @outer_walls(heights)
+  section = Section(walls, @bounds.low.z, @bounds.sides().z)
+  faces = heights.flat_map(height => section.spans_at(height)).filter(span => span.is_face())
+  shape = shapes.spun(@base, end_to_end(walls + faces.map(face => face.edge)))
+  Step { action: :add, shape, blend: 0, stacked_from: @members }
 }
 
 // The heights at which a wall ends or crosses another, from the bottom up. Between two of them, the
@@ -91,8 +113,8 @@ fn Stack.outer_walls_at(self, height: F64) -> List<Size> {
 
   var outer = List<(F64, Size)>(), entered = Set<Size>()
   for (radius, at) in crossed.sorted_by(((radius, _)) => -radius) {
-    (part, was_in_air) = (@walls[at].part, entered.is_empty())
-    if entered.has(part) { _ = entered.swap_remove(part) } else { entered.add(part) }
+    (owner, was_in_air) = (@walls[at].owner, entered.is_empty())
+    if entered.has(owner) { _ = entered.swap_remove(owner) } else { entered.add(owner) }
     if was_in_air == entered.is_empty() { continue }
 
     // Two walls with nothing between them are no surface.
@@ -110,6 +132,6 @@ fn Stack.outer_walls_at(self, height: F64) -> List<Size> {
 // Whether the middle of a gap touches two of the shapes. Each follows a curve with corners of its
 // own, so even a flush seam may be as wide as a crack that rays can miss.
 fn Stack.is_seam(self, radius: F64, height: F64) -> Bool {
-  (middle, width) = (@base + vec3(radius, 0.0, height), @bounds.longest_side() / 4000)
-  @parts.count(part => part.distance(middle) < width / 2) >= 2
+  middle = @base + vec3(radius, 0.0, height)
+  @members.count(shape => shape.distance(middle) < @bounds.tolerance() / 2) >= 2
 }
