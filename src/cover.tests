@@ -67,6 +67,10 @@ type AnyLimit = Int where 1 <= it <= 8
 
 fn Reach.freed_count(self, chosen: [Size]) -> Int { @areas.size - @trapped(chosen).size }
 
+fn Reach.is_each_needed(self, pulls: [Size]) -> Bool {
+  pulls.all(pull => @freed_count(pulls.filter(other => other != pull)) < @freed_count(pulls))
+}
+
 test "a choice that fits a limit is never missed under it" (
   seed: Int,
   limit: Limit,
@@ -123,7 +127,8 @@ test "a pick past the limit may replace an added pull, but not a preferred one" 
   expect after_preferred(1, [".xxxx.", "xxx...", "...xxx"], 2) == [0, 1]
 }
 
-// The ticket's words, with nothing ever dropped.
+// Starts from the preferred pulls, and adds the one that frees the most until there's no room or
+// nothing to free. Unlike the program, it never drops a pull.
 fn textbook_after_preferred(rows: [List<Bool>], preferred_count: Size, limit: Size) -> List<Size> {
   var chosen: List<Size> = List.filled_by(preferred_count, pull => pull)
   while chosen.size < limit {
@@ -156,11 +161,7 @@ test "picks after preferred pulls are the textbook's, unless one is useless" (
     )
     expect chosen == preferred.sorted() + added
 
-    is_each_needed = textbook.all(pull => {
-      reach.freed_count(textbook.filter(other => other != pull)) < reach.freed_count(textbook)
-    })
-
-    if is_each_needed {
+    if reach.is_each_needed(textbook) {
       expect preferred.size == preferred_count
       expect chosen == textbook or reach.freed_count(chosen) > reach.freed_count(textbook)
     }
@@ -192,10 +193,6 @@ test "keeping a preferred pull never makes a pick free less" (seed: Int, limit: 
     reach = Reach { areas: areas.map(area => F64(area)), frees: rows, preferred_count }
     expect outcomes.has(reach.trapped(reach.choose_after_preferred(limit)))
   }
-}
-
-fn Reach.is_each_needed(self, pulls: [Size]) -> Bool {
-  pulls.all(pull => @freed_count(pulls.filter(other => other != pull)) < @freed_count(pulls))
 }
 
 test "preferred pulls all stay, if a pick that frees the most lets them" (

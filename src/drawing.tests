@@ -1,11 +1,11 @@
-import ./description
+import ./fixtures { goblet }
 import ./mold
 import ./pulls { Pull }
 import ./samples
 import ./views { Camera }
 
 fn goblet_from_below(max_pieces: Size, min_draft: F64) -> Text {
-  model = description.parse("turn 12,5 12,0 20,0 20,8 8,15 20,30")
+  model = goblet()
   planned = mold.plan(model, samples.spread(model, 10), max_pieces)
   camera = Camera.fitted(planned, Pull { bearing: 70, tilt: -40 }, 4)
   draw(View(planned, camera, 60, min_draft), planned.pieces.size, 100).into_text()

@@ -1,5 +1,6 @@
-// Models that several modules' tests share.
+// Models and helpers that several modules' tests share.
 import vectors { vec2, vec3 }
+import ./description
 import ./geometry { Ball, Vec3 }
 import ./shapes { Shape }
 import ./solid { Action, Solid, Step }
@@ -24,6 +25,13 @@ pub fn spool() -> Solid {
 
 // A ball with a sealed bubble in it, which has a fifth of the whole surface.
 pub fn hollow_ball() -> Solid { Solid([add(ball(origin, 20)), cut(ball(origin, 10))]) }
+
+// Its waist needs two side pieces, and the hollow under its foot needs a third.
+pub const goblet_text = "turn 12,5 12,0 20,0 20,8 8,15 20,30"
+pub fn goblet() -> Solid { description.parse(goblet_text) }
+
+// Whether there's clay at that place in the upright plane through the x axis.
+pub fn is_clay(model: Solid, x: F64, z: F64) -> Bool { model.distance(vec3(x, 0.0, z)) < 0 }
 
 // Generated models use small whole numbers, so that their shapes often touch or coincide.
 pub type Coordinate = Int where -8 <= it <= 8

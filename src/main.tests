@@ -1,5 +1,6 @@
 // These tests run the real main on a simulated machine.
 import server/scenarios { CommandResult, read_file, run_command, write_file }
+import ./fixtures { goblet_text }
 
 fn with_tool(scene: fn()) {
   scenarios.run(
@@ -7,7 +8,7 @@ fn with_tool(scene: fn()) {
     autostart: false,
     files: [
       ("ball", "sphere 0,0,0,20"),
-      ("goblet", "turn 12,5 12,0 20,0 20,8 8,15 20,30"),
+      ("goblet", goblet_text),
       ("bubble", "sphere 0,0,0,20\ncut sphere 0,0,5,10"),
       ("dimple", "sphere 0,0,0,20\ncut sphere 13,-15,2,1.5"),
       ("typo", "sphere 0,0,0,20\nspeer 0,0,9,20"),

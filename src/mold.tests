@@ -1,7 +1,7 @@
 import /test/reference { Clay }
 import /test/trial
 import ./description
-import ./fixtures { Sketch, hollow_ball, spool }
+import ./fixtures { Sketch, goblet, hollow_ball, spool }
 import ./geometry { Vec3 }
 
 fn planned(model: Solid, max_pieces: Size = 4, preferred: [Pull] = []) -> Mold {
@@ -37,15 +37,14 @@ test "a pot with a waist of half a millimeter isn't pulled along its axis" {
 
 test "a hollow foot needs a third piece" {
   set_time_limit(120s)
-  goblet = description.parse("turn 12,5 12,0 20,0 20,8 8,15 20,30")
-  expect planned(goblet).pull_names() == ["to the front", "to the back", "straight down"]
-  expect planned(goblet, max_pieces: 8).pieces == planned(goblet).pieces
-  expect not planned(goblet).fates.has(:trapped)
-  expect planned(goblet, max_pieces: 2).fates.has(:trapped)
+  expect planned(goblet()).pull_names() == ["to the front", "to the back", "straight down"]
+  expect planned(goblet(), max_pieces: 8).pieces == planned(goblet()).pieces
+  expect not planned(goblet()).fates.has(:trapped)
+  expect planned(goblet(), max_pieces: 2).fates.has(:trapped)
 }
 
 test "the third piece takes only the hollow" {
-  mold = planned(description.parse("turn 12,5 12,0 20,0 20,8 8,15 20,30"))
+  mold = planned(goblet())
   for at, sample in mold.samples {
     is_in_hollow = sample.spot.point.z < 6 and sample.spot.point.xy().length() <= 12
     expect (mold.fates[at] == :piece(2)) == is_in_hollow
@@ -183,22 +182,19 @@ test "preferred pulls needn't be candidates, and opposite ones share what they b
 }
 
 test "pieces are added after the preferred ones, only for what's trapped and if there's room" {
-  goblet = description.parse("turn 12,5 12,0 20,0 20,8 8,15 20,30")
-  expect planned(goblet, 8, level([270, 90])).pull_names()
+  expect planned(goblet(), 8, level([270, 90])).pull_names()
     == ["to the left", "to the right", "straight down"]
-  expect planned(goblet, 2, level([270, 90])).pieces == level([270, 90])
+  expect planned(goblet(), 2, level([270, 90])).pieces == level([270, 90])
 }
 
 test "nothing takes a useless pull's place, if the preferred pulls fill the limit" {
-  goblet = description.parse("turn 12,5 12,0 20,0 20,8 8,15 20,30")
-  mold = planned(goblet, 3, level([0, 180, 0]))
+  mold = planned(goblet(), 3, level([0, 180, 0]))
   expect mold.pieces == level([0, 180]) and mold.fates.has(:trapped)
 }
 
 // The first pick is a tilted one, which frees the most. The last makes it useless.
 test "added pieces may take a useless pull's place, if the limit is higher" {
-  goblet = description.parse("turn 12,5 12,0 20,0 20,8 8,15 20,30")
-  expect planned(goblet, 3, level([0, 0])).pull_names()
+  expect planned(goblet(), 3, level([0, 0])).pull_names()
     == ["to the front", "straight down", "to the back"]
 }
 
@@ -214,10 +210,9 @@ test "a bowl that one piece frees isn't locked for the sake of its preferred pul
 }
 
 test "a mold that's built on keeps its pulls, and gets another if there's room" {
-  goblet = description.parse("turn 12,5 12,0 20,0 20,8 8,15 20,30")
-  grid = samples.spread(goblet, 12)
+  grid = samples.spread(goblet(), 12)
   outside = grid.filter(sample => sample.spot.point.z > 6 or sample.spot.point.xy().length() > 12)
-  halves = plan(goblet, outside, 2, level([270, 90]))
+  halves = plan(goblet(), outside, 2, level([270, 90]))
   expect halves.built_on(outside + grid, 8).pull_names()
     == ["to the left", "to the right", "straight down"]
 

@@ -33,7 +33,9 @@ test "an opening takes what faces within 45 degrees of its way" {
   expect not is_open_at("turn 20,0 0,20\npour down 20,10", x)
 }
 
-// This works from the ticket's words, on the reference's clay, and leaves out near ties.
+// A spot is open if it's within the radius, within 2 mm of the height, faces within 45° of the way,
+// and has a clear path that way. This works that out on the reference's clay, and leaves out near
+// ties.
 test "open spots agree with the reference, for a sketch" (
   sketch: Sketch,
   way: Way,

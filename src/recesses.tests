@@ -4,14 +4,12 @@ import vectors { vec3 }
 import /test/reference { Clay }
 import /test/trial
 import ./description
-import ./fixtures { Blend, Coordinate }
+import ./fixtures { Blend, Coordinate, is_clay }
 import ./samples
 import ./solid { Solid }
 
 // By hand, its radius is 5.55 mm level with the rim.
 const knob = "blend 6\ntube 0,0,10,6 0,0,26,4"
-
-fn is_clay(model: Solid, x: F64, z: F64) -> Bool { model.distance(vec3(x, 0.0, z)) < 0 }
 
 test "a sunken lid's knob has a fillet on the floor, and no collar at the rim" {
   lid = description.parse("turn 36,0 45,14\ncut turn 28,8 34,14\n{knob}")

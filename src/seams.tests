@@ -2,10 +2,7 @@
 import random
 import vectors { vec3 }
 import ./description
-import ./fixtures { Coordinate, Place }
-import ./solid { Solid }
-
-fn is_clay(model: Solid, x: F64, z: F64) -> Bool { model.distance(vec3(x, 0.0, z)) < 0 }
+import ./fixtures { Coordinate, Place, is_clay }
 
 test "a soft recess doesn't hollow out the seam above it" {
   cup = description.parse("turn 30,0 32,8\nturn 32,8 50,80\nblend 5\ncut turn 25,-10 21,4")
