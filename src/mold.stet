@@ -101,8 +101,6 @@ pub fn Mold.built_on(self, samples: [Sample], max_pieces: Size) -> Mold {
   claim identical(result.solid, @solid) and identical(result.samples[..], samples)
   claim result.keeps_to(max_pieces, []) and result.honors(max_pieces, [])
 
-  prove every at, sample in @samples { identical(samples[at], sample) }
-
   // Each piece is still needed. So if they fill the limit, they all stay, and there's still no
   // room.
   prove needs_each(@solid, @pieces, samples)
